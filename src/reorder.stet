@@ -1,0 +1,77 @@
+// Holds events for as long as the clock skew, so that they can be released in timestamp order.
+import ./event { Event }
+
+// An event that arrived too far behind an earlier line's.
+pub data Late { event: Event, newest_time: Moment, newest_line: Int }
+
+pub type Buffer {
+  pub readonly skew: Duration,
+  // The greatest time so far, and the first line that had it.
+  pub readonly newest_time: Moment = earliest,
+  newest_line: Int = 0,
+  pub readonly held: Heap<Event> = Heap(),
+}
+  claim @skew >= 0s
+  claim is_heap(@held.items(), comes_before)
+  claim every event in @held.items() { event.time <= @newest_time }
+
+// No time is before this one, so the first event is never late.
+pub const earliest = Moment.checked_from_micros(-(1 << 59)) else panic("not a Moment")
+
+// Events with the same time keep the order of their lines.
+fn comes_before(a: Event, b: Event) -> Bool {
+  a.time < b.time or (a.time == b.time and a.line < b.line)
+}
+
+pub fn Buffer.new(skew: Duration) -> Buffer {
+  require skew >= 0s
+  claim result.skew == skew and result.held.is_empty()
+
+  Buffer { skew }
+}
+
+// From now on, an event before this time is late. So the order up to here is settled.
+pub fn Buffer.settled_time(self) -> Moment { @newest_time - @skew }
+
+// Holds the event, or hands it back if it's late.
+pub fn Buffer.add(edit self, take event: Event) -> Late? {
+  claim (result is not none) == (old @newest_time - (old event).time > @skew)
+  claim if result is some(late) { late.event == old event and identical(self, old self) }
+  claim if result is none {
+    is_permutation(@held.items(), (old @held).items() + [old event])
+  }
+
+  claim @newest_time == max(old @newest_time, (old event).time)
+
+  if event.time < @settled_time() {
+    return Late { event, newest_time: @newest_time, newest_line: @newest_line }
+  }
+
+  if event.time > @newest_time {
+    @newest_time = event.time
+    @newest_line = event.line
+  }
+
+  @held.push(event, comes_before)
+  none
+}
+
+// Releases the earliest event, unless it's after `limit`.
+pub fn Buffer.release(edit self, limit: Moment) -> Event? {
+  claim if result is some(event) {
+    is_permutation(@held.items() + [event], (old @held).items()) and event.time <= limit
+  }
+
+  claim if result is some(event) {
+    every other in @held.items() { event.time <= other.time }
+  }
+
+  claim if result is none { identical(self, old self) }
+  claim if result is none {
+    every event in @held.items() { event.time > limit }
+  }
+
+  first = try @held.peek()
+  if first.time > limit { return none }
+  @held.pop(comes_before)
+}
