@@ -1,0 +1,99 @@
+// Takes events as they arrive, and gives out each session as soon as no later line could change it.
+import ./event { Event }
+import ./grouper { Grouper, copies_in }
+import ./reorder { Buffer, Late }
+import ./session { Ended }
+
+pub type Sessionizer { buffer: Buffer, grouper: Grouper }
+  // Whatever is settled has been grouped, and nothing that's held belongs before it.
+  claim @grouper.now == @buffer.settled_time()
+  claim every event in @buffer.held.items() { event.time >= @grouper.now }
+
+// An event is late, or else it's accepted, and some sessions may end as the log moves on.
+pub type Outcome = late(Late) | accepted(List<Ended>)
+
+// How many times the event is in the sessionizer, still to be given out.
+pub spec fn Sessionizer.copies(self, event: Event) -> Int {
+  @buffer.held.items().count_of(event) + @grouper.copies(event)
+}
+
+pub spec fn Outcome.copies(self, event: Event) -> Int {
+  match self {
+    :late(late) => [late.event].count_of(event)
+    :accepted(ended) => copies_in(ended, event)
+  }
+}
+
+pub fn Sessionizer.new(idle_timeout: Duration, skew: Duration) -> Sessionizer {
+  require idle_timeout >= 0s and skew >= 0s
+  claim every event: Event { result.copies(event) == 0 }
+  claim result.grouper.idle_timeout == idle_timeout and result.buffer.skew == skew
+
+  buffer = Buffer(skew)
+  Sessionizer { grouper: Grouper(idle_timeout, buffer.settled_time()), buffer }
+}
+
+// Moves the held events up to `limit` into their sessions, and returns the sessions that end.
+fn group_until(edit buffer: Buffer, edit grouper: Grouper, limit: Moment) -> List<Ended> {
+  proved require limit >= grouper.now
+  proved require every event in buffer.held.items() { event.time >= grouper.now }
+  claim grouper.now == limit
+  claim every event in buffer.held.items() { event.time > limit }
+  claim every event: Event {
+    copies_in(result, event) + buffer.held.items().count_of(event) + grouper.copies(event)
+      == (old buffer).held.items().count_of(event) + (old grouper).copies(event)
+  }
+
+  claim every each in result {
+    each.session.idle_timeout == grouper.idle_timeout and each.reason is not :end_of_input
+  }
+
+  var ended = List<Ended>()
+  while buffer.release(limit) is some(next) {
+    invariant grouper.now <= limit
+    invariant every event in buffer.held.items() { event.time >= grouper.now }
+    invariant every event: Event {
+      copies_in(ended, event) + buffer.held.items().count_of(event) + grouper.copies(event)
+        == (old buffer).held.items().count_of(event) + (old grouper).copies(event)
+    }
+
+    ended.append(grouper.advance(next.time))
+    ended.append(grouper.place(next))
+  }
+
+  ended.append(grouper.advance(limit))
+  ended
+}
+
+pub fn Sessionizer.add(edit self, take event: Event) -> Outcome {
+  // No event is lost or repeated.
+  claim every other: Event {
+    result.copies(other) + @copies(other) == (old self).copies(other) + [old event].count_of(other)
+  }
+
+  claim (result is :late(_))
+    == (old @buffer.newest_time.micros() - (old event).time.micros() > @buffer.skew.micros())
+  claim @buffer.newest_time == max(old @buffer.newest_time, (old event).time)
+  claim @buffer.skew == old @buffer.skew and @grouper.idle_timeout == old @grouper.idle_timeout
+  claim if result is :accepted(ended) {
+    every each in ended {
+      each.session.idle_timeout == @grouper.idle_timeout and each.reason is not :end_of_input
+    }
+  }
+
+  if @buffer.add(event) is some(late) { return :late(late) }
+  limit = @buffer.settled_time()
+  :accepted(group_until(edit @buffer, edit @grouper, limit))
+}
+
+// Call this at the end of the input. It returns every session that hasn't been given out.
+pub fn Sessionizer.finish(take self) -> List<Ended> {
+  claim every event: Event { copies_in(result, event) == (old self).copies(event) }
+  claim every each in result { each.session.idle_timeout == old @grouper.idle_timeout }
+
+  var buffer = take @buffer, grouper = take @grouper
+  limit = buffer.newest_time
+  var ended = group_until(edit buffer, edit grouper, limit)
+  ended.append(grouper.finish())
+  ended
+}
