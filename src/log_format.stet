@@ -1,0 +1,95 @@
+// Reads the log's lines, each a JSON object, as events.
+import decimal
+import json { Node }
+import time
+import ./condition { Condition }
+import ./event { Event }
+
+// What a time that's written as a number counts, from the start of 1970. One of the unit is 10 to
+// the power of `exponent` microseconds.
+pub table EpochUnit | exponent: Int {
+  seconds           | 6
+  milliseconds      | 3
+  microseconds      | 0
+  nanoseconds       | -3
+}
+
+pub data LogFormat {
+  user_field: Text,
+  time_field: Text,
+  epoch_unit: EpochUnit,
+  start: Condition,
+  end: Condition,
+}
+
+// Why a line isn't an event.
+pub type NotEvent = not_json | not_object | no_user | bad_user | no_time | bad_time
+
+pub fn LogFormat.describe(self, problem: NotEvent) -> Text {
+  user = json.quote(@user_field)
+  time_field = json.quote(@time_field)
+  match problem {
+    :not_json => "it isn't JSON in UTF-8"
+    :not_object => "it isn't a JSON object"
+    :no_user => "it has no {user}"
+    :bad_user => "its {user} isn't a text or a number"
+    :no_time => "it has no {time_field}"
+    :bad_time =>
+      "its {time_field} isn't a time such as 2027-01-07T09:30:00Z, or {@epoch_unit.name} since 1970"
+  }
+}
+
+// Some loggers repeat a name, and then its last value counts.
+const json_options = json.Options { allow_duplicates: true, keep_deeper_raw: true }
+
+pub fn LogFormat.read(self, line: Int, bytes: [u8]) -> Event {
+  document = json.parse_with(bytes, json_options) catch _ { fail NotEvent.not_json }
+  root = document.root()
+  if root.value() is not :object(_) { fail NotEvent.not_object }
+  Event {
+    line,
+    user: read_user(find(root, @user_field)),
+    time: read_time(find(root, @time_field), @epoch_unit),
+    is_start: @start.is_met_by(root),
+    is_end: @end.is_met_by(root),
+    json: root.json(),
+  }
+}
+
+// Logs write `user.id` both as one name and as an object's member, so this finds either.
+fn find(object: Node, path: Str) -> Node {
+  if object.get(path) is some(member) { return member }
+  var node = object
+  for name in path.split('.') { node = node.at(name) }
+  node
+}
+
+// Machines may disagree on an id's type, so 42 and "42" are one user.
+fn read_user(node: Node) -> Text {
+  match node.value() {
+    :text(id) | :number(id) => id
+    :missing | :null => fail NotEvent.no_user
+    else => fail NotEvent.bad_user
+  }
+}
+
+fn read_time(node: Node, unit: EpochUnit) -> Moment {
+  match node.value() {
+    :text(text) => time.parse(text) else fail NotEvent.bad_time
+    :number(number) => epoch_time(number, unit) else fail NotEvent.bad_time
+    :missing | :null => fail NotEvent.no_time
+    else => fail NotEvent.bad_time
+  }
+}
+
+// Drops anything finer than a microsecond. Returns none outside the years 0 to 9999.
+fn epoch_time(number: Str, unit: EpochUnit) -> Moment? {
+  written = try decimal.split(number)
+  (digits, exponent) = written.significant()
+  size = digits.size + exponent + unit.exponent  // How many digits it has in whole microseconds.
+  if size <= 0 { return Moment.epoch() }
+  if size > 18 { return none }
+  micros = try digits.first_bytes(size).pad_end(size, '0').to_int()
+  moment = try Moment.checked_from_micros(if written.is_negative { -micros } else { micros })
+  if time.min_millis <= moment.ms() <= time.max_millis { moment } else { none }
+}

@@ -1,0 +1,85 @@
+fn plain_format() -> LogFormat {
+  LogFormat {
+    user_field: "user",
+    time_field: "time",
+    epoch_unit: :seconds,
+    start: condition.parse(`event = "login"`),
+    end: condition.parse(`event = "logout"`),
+  }
+}
+
+fn read(line: Str) -> Event { plain_format().read(1, line) }
+
+test "an event keeps all of its fields, and its numbers' spelling" {
+  logged = `{"time":"1970-01-01T01:00:05+01:00","user":"ann","event":"login","price":1.50}`
+  expect read(logged)
+    == Event { line: 1, time: Moment.from_seconds(5), user: "ann", is_start: true, json: logged }
+  expect read(`{"time":5,"user":"ann","event":"logout"}`)
+    is Event { is_start: false, is_end: true, .. }
+}
+
+test "a number is a time in the chosen unit" {
+  expect read(`{"time":1.5,"user":"ann"}`).time == Moment.from_ms(1500)
+  in_ms = LogFormat { ..plain_format(), epoch_unit: :milliseconds }
+  expect in_ms.read(1, `{"time":1500,"user":"ann"}`).time == Moment.from_ms(1500)
+
+  // As from a float, with more places than a Moment has.
+  expect in_ms.read(1, `{"time":1799312400123.4568,"user":"ann"}`).time.micros() == 1799312400123456
+}
+
+test "every unit and spelling gives the same time" {
+  expected = Moment.from_ms(1_799_312_400_500)
+  expect epoch_time(each("1799312400.5", "1.7993124005E+9"), :seconds) == expected
+  expect epoch_time(each("1799312400500", "17993124005000e-1"), :milliseconds) == expected
+  expect epoch_time("1799312400500000", :microseconds) == expected
+  expect epoch_time("1799312400500000999", :nanoseconds) == expected
+  expect epoch_time("-1500", :milliseconds) == Moment.from_ms(-1500)
+}
+
+test "the smallest and largest times" {
+  expect epoch_time(each("0", "-0.0", "0e99", "1e-7", "1e-99999999999999999999"), :seconds)
+    == Moment.epoch()
+  expect epoch_time("253402300799.999999", :seconds) == time.parse("9999-12-31T23:59:59.999999Z")
+  expect epoch_time(each("253402300800", "-62167219201", "1e99999999999999999999"), :seconds)
+    is none
+}
+
+test "milliseconds aren't mistaken for seconds" {
+  expect read(`{"time":1799312400000,"user":"ann"}`) fails NotEvent.bad_time
+}
+
+test "a user may be a number" { expect read(`{"time":0,"user":42}`).user == "42" }
+
+test "a dotted field is one name, or a path through objects" {
+  dotted = LogFormat { ..plain_format(), user_field: "user.id" }
+  line = each(`{"time":0,"user":{"id":"ann"}}`, `{"time":0,"user.id":"ann"}`)
+  expect dotted.read(1, line).user == "ann"
+}
+
+test "a repeated name has its last value" {
+  expect read(`{"time":0,"user":"ann","user":"bob"}`).user == "bob"
+}
+
+test "an event may be nested to any depth" {
+  logged = `{"time":0,"user":"ann","deep":` + "[".repeat(20_000) + "]".repeat(20_000) + "}"
+  expect read(logged).json == logged
+}
+
+test "lines that aren't events" {
+  expect read(`{"time":0,"user":"an`) fails NotEvent.not_json
+  expect read("[1]") fails NotEvent.not_object
+  expect read(each(`{"time":0}`, `{"time":0,"user":null}`)) fails NotEvent.no_user
+  expect read(`{"time":0,"user":{}}`) fails NotEvent.bad_user
+  expect read(`{"user":"ann"}`) fails NotEvent.no_time
+  expect read(
+    `{"user":"ann","time":` + each(`"noon"`, "true", "1e99") + "}"
+  ) fails NotEvent.bad_time
+}
+
+test "a damaged line is read or refused, and never panics" (position: u8, new_byte: u8?) {
+  var line = copy `{"time":1.5e3,"user":"a\u00e9","event":["login",{"a":null}]}`.bytes
+  index = Int(position) % line.size
+  if new_byte is some(byte) { line[index] = byte } else { line.truncate(index) }
+  event = plain_format().read(1, line) catch _ { return }
+  expect plain_format().read(1, event.json) == event
+}
