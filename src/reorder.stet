@@ -4,6 +4,8 @@ import ./event { Event }
 // An event that arrived too far behind an earlier line's.
 pub data Late { event: Event, newest_time: Moment, newest_line: Int }
 
+pub fn Late.behind(self) -> Duration { @newest_time - @event.time }
+
 pub type Buffer {
   pub readonly skew: Duration,
   // The greatest time so far, and the first line that had it.

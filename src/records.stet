@@ -1,0 +1,34 @@
+// The two outputs' records, each a line of JSON.
+import decimal
+import json
+import ./reorder { Late }
+import ./session { Ended }
+
+pub fn session_line(ended: Ended) -> Text {
+  session = ended.session
+  record = json.object()
+    .put("user", session.first().user)
+    .put("start", session.first().time)
+    .put("end", session.last().time)
+    .raw("duration_seconds", seconds(session.duration()))
+    .put("start_reason", if session.first().is_start { "start_condition" } else { "activity" })
+    .put("end_reason", ended.reason.name)
+    .put("event_count", session.events.size)
+    .raw_list("events", session.events.map(event => event.json))
+  record.finish() + "\n"
+}
+
+pub fn late_line(late: Late) -> Text {
+  record = json.object()
+    .put("line", late.event.line)
+    .put("user", late.event.user)
+    .put("time", late.event.time)
+    .raw("behind_seconds", seconds(late.behind()))
+    .put("behind_line", late.newest_line)
+    .raw("event", late.event.json)
+  record.finish() + "\n"
+}
+
+fn seconds(duration: Duration) -> Text {
+  decimal.text(duration.micros(), 6).without_trailing_zeros()
+}
