@@ -82,6 +82,33 @@ fn parse_condition(option: Str, text: Str) -> Condition {
   condition.parse(text) catch e { fail Failure.bad_option("{option}: {e.message}") }
 }
 
+// Only regular files count, since two streams may well share a terminal or /dev/null.
+fn is_one_file(first: io.Stat?, second: io.Stat?) -> Bool {
+  first is some(a) and second is some(b) and a.kind is :file and a.is_same_file(b)
+}
+
+// Opens the log, unless two of the run's streams are one file, where one would spoil the other.
+fn open_log(path: Path?, late_path: Path) -> io.Reader {
+  redirected = if path is none { io.open_stdin() } else { none }
+  log = if path is some(named) {
+    io.stat(named)
+  } else if redirected is some(file) {
+    file.stat()
+  } else {
+    none
+  }
+
+  late = io.stat(late_path)
+  sessions = io.stat("/dev/stdout")
+  if is_one_file(late, log) { fail Failure.bad_option("--late is the log itself") }
+  if is_one_file(sessions, log) { fail Failure.bad_option("standard output is the log itself") }
+  if is_one_file(late, sessions) {
+    fail Failure.bad_option("--late is where the sessions are going")
+  }
+
+  if take redirected is some(file) { file.into_reader() } else { io.reader_or_stdin(path) }
+}
+
 // Returns the exit code of a run that reached the end of the log.
 fn sessionize(options: Options) -> u8 {
   format = LogFormat {
@@ -93,7 +120,10 @@ fn sessionize(options: Options) -> u8 {
   }
 
   // This comes first, so that a mistyped log doesn't cost the last run's report.
-  log = io.reader_or_stdin(options.log?.path()) catch e { fail Failure.read_failed("{e}") }
+  log = open_log(options.log?.path(), options.late.path()) catch io.Error(e) {
+    fail Failure.read_failed("{e}")
+  }
+
   late_report = file_changes.create(options.late.path()) catch e { fail late_report_failure(e) }
 
   var run = Run { format, sessionizer: Sessionizer(options.idle, options.skew), late_report }

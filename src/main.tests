@@ -124,3 +124,11 @@ test "a reader that goes away ends the tool quietly" with scenarios {
     expect not process.stderr().contains("incomplete")
   })
 }
+
+test "the late report never replaces the log" with scenarios {
+  with_tool(() => {
+    expect run_command("{usual} --late {each("log", "./log")} log")
+      == CommandResult { exit_code: 2, stderr: "sessionize: --late is the log itself\n" }
+    expect read_file("log") == sample_log()
+  })
+}

@@ -36,6 +36,23 @@ expect_text err '"behind_line":2'
 
 expect_exit 0 sessionize --late /dev/null log > /dev/null
 
+# No output may be the log, under any name, and the two outputs may not share a file.
+cp log original
+ln log hard_link
+ln -s log soft_link
+expect_exit 2 sessionize --late hard_link log
+expect_exit 2 sessionize --late soft_link log
+expect_exit 2 sessionize --late log < log
+expect_text err '--late is the log itself'
+expect_exit 2 sessionize --late late log >> log
+expect_text err 'standard output is the log itself'
+cmp log original
+expect_exit 2 sessionize --late both log > both
+expect_text err '--late is where the sessions are going'
+
+expect_exit 0 sessionize --late late < log > redirected
+diff sessions redirected
+
 if [ -e /dev/full ]; then
   expect_exit 3 sessionize --late late log > /dev/full
   expect_text err 'the sessions are incomplete'
