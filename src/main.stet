@@ -2,7 +2,9 @@
 import cli
 import file_changes
 import io
+import sockets
 import system
+import tasks
 import ./condition { Condition }
 import ./log_format { EpochUnit, LogFormat }
 import ./records
@@ -72,6 +74,18 @@ fn Run.add_line(edit self, line: [u8]) {
   }
 }
 
+// Reads until the log ends or the task is canceled, and returns the error that stopped it, if any.
+fn Run.add_lines(edit self, edit log: io.Reader) -> io.Error? {
+  while not tasks.is_canceled() {
+    line = (log.read_line() catch e { return e }) else break
+
+    // A cancel mustn't drop a record that has already left the sessionizer.
+    tasks.uncanceled(forever, () => @add_line(line))
+  }
+
+  none
+}
+
 fn Run.finish(take self) {
   Run { sessionizer, late_report, .. } = take self
   print_sessions(sessionizer.finish())
@@ -120,16 +134,21 @@ fn sessionize(options: Options) -> u8 {
   }
 
   // This comes first, so that a mistyped log doesn't cost the last run's report.
-  log = open_log(options.log?.path(), options.late.path()) catch io.Error(e) {
+  var log = open_log(options.log?.path(), options.late.path()) catch io.Error(e) {
     fail Failure.read_failed("{e}")
   }
 
   late_report = file_changes.create(options.late.path()) catch e { fail late_report_failure(e) }
 
   var run = Run { format, sessionizer: Sessionizer(options.idle, options.skew), late_report }
-  log.each_line(line => run.add_line(line)) catch io.Error(e) { fail Failure.read_failed("{e}") }
+  (read_error, signal) =
+    sockets.until_signal([:int, :term, :hup], forever, () => run.add_lines(edit log))
   exit_code: u8 = if run.skipped_count > 0 { 1 } else { 0 }
+
+  // However the reading stopped, the events that were read still have to be written.
   run.finish()
+  if signal is some(received) { Signals.exit_with_signal(received) }
+  if read_error is some(e) { fail Failure.read_failed("the log was cut short: {e}") }
   exit_code
 }
 

@@ -1,4 +1,5 @@
 // These tests run the real main on a simulated machine.
+import unix
 import server/scenarios {
   CommandResult, becomes_true, read_file, run_command, start_command, write_file,
 }
@@ -130,5 +131,18 @@ test "the late report never replaces the log" with scenarios {
     expect run_command("{usual} --late {each("log", "./log")} log")
       == CommandResult { exit_code: 2, stderr: "sessionize: --late is the log itself\n" }
     expect read_file("log") == sample_log()
+  })
+}
+
+test "a signal ends the log, and what was read is still written" with scenarios {
+  with_tool(() => {
+    process = start_command(usual)
+    process.type_text(sample_log())
+    expect becomes_true(1s, () => process.stdout() == ann_session())
+    (signal, exit_code) = each((unix.SignalKind.int, 130), (:term, 143), (:hup, 129))
+    process.signal(signal)
+    expect process.wait_for_exit(1s) == exit_code
+    expect process.stdout() == ann_session() + bob_session()
+    expect read_file("late") == late_record()
   })
 }

@@ -1,0 +1,39 @@
+#!/usr/bin/env python3
+"""Stops the built program partway through a log, while it's waiting for a slow reader. The events
+that it had read must all come out, each once."""
+import json
+import os
+import signal
+import subprocess
+import time
+
+EVENT_COUNT = 50_000
+
+
+def stop_partway(stop):
+    with open("log", "w") as log:
+        for n in range(EVENT_COUNT):
+            log.write(json.dumps({"time": n, "user": n % 50, "last": n % 7 == 0}) + "\n")
+
+    options = "--start false --end last --idle 1h --skew 100s --late late log".split()
+    process = subprocess.Popen(
+        [os.environ["PROGRAM"], *options], stdout=subprocess.PIPE, stderr=subprocess.PIPE
+    )
+    first = process.stdout.readline()
+    time.sleep(0.5)  # Let the pipe fill up.
+    stop(process)
+    sessions = [json.loads(line) for line in [first, *process.stdout]]
+
+    times = sorted(event["time"] for session in sessions for event in session["events"])
+    assert 0 < len(times) < EVENT_COUNT, len(times)
+    assert times == list(range(len(times))), "an event was lost or repeated"
+    assert sessions[-1]["end_reason"] == "end_of_input"
+    return process.wait(), process.stderr.read().decode()
+
+
+outcome = stop_partway(lambda process: process.terminate())
+assert outcome == (-signal.SIGTERM, ""), outcome
+
+# This is what happens to a log that's rotated in place.
+exit_code, message = stop_partway(lambda process: os.truncate("log", 0))
+assert exit_code == 2 and "the log was cut short" in message, (exit_code, message)
