@@ -8,6 +8,7 @@ import tasks
 import ./condition { Condition }
 import ./log_format { EpochUnit, LogFormat }
 import ./records
+import ./reorder { Late }
 import ./session { Ended }
 import ./sessionizer { Sessionizer }
 
@@ -45,6 +46,8 @@ type Run {
   late_report: io.File,
   line_count: Int = 0,
   skipped_count: Int = 0,
+  late_count: Int = 0,
+  furthest_behind: Late? = none,
 }
 
 fn warn(message: Str) { io.print_error("sessionize: {message}") }
@@ -60,6 +63,13 @@ fn print_sessions(sessions: [Ended]) {
 
 fn late_report_failure(e: io.Error) -> Failure { :write_failed("can't write the late report: {e}") }
 
+fn Run.add_late(edit self, take late: Late) {
+  @late_report.add(records.late_line(late)) catch e { fail late_report_failure(e) }
+  @late_count += 1
+  if @furthest_behind is some(worst) and worst.behind() >= late.behind() { return }
+  @furthest_behind = late
+}
+
 fn Run.add_line(edit self, line: [u8]) {
   @line_count += 1
   if line.trim().is_empty() { return }
@@ -70,7 +80,7 @@ fn Run.add_line(edit self, line: [u8]) {
 
   match @sessionizer.add(event) {
     :accepted(ended) => print_sessions(ended)
-    :late(late) => @late_report.add(records.late_line(late)) catch e { fail late_report_failure(e) }
+    :late(late) => @add_late(late)
   }
 }
 
@@ -87,9 +97,15 @@ fn Run.add_lines(edit self, edit log: io.Reader) -> io.Error? {
 }
 
 fn Run.finish(take self) {
-  Run { sessionizer, late_report, .. } = take self
+  Run { sessionizer, late_report, late_count, furthest_behind, .. } = take self
   print_sessions(sessionizer.finish())
   late_report.close() catch e { fail late_report_failure(e) }
+
+  // This shows what skew would have been enough, or which line has a wrong date.
+  if furthest_behind is some(late) {
+    worst = "line {late.event.line} was {late.behind()} behind line {late.newest_line}"
+    warn("{late_count.with_noun("late event", "late events")}; at worst, {worst}")
+  }
 }
 
 fn parse_condition(option: Str, text: Str) -> Condition {

@@ -43,8 +43,11 @@ fn with_tool(scene: fn()) {
 
 test "sessions are printed, and late events go in the report" with scenarios {
   with_tool(() => {
-    expect run_command("{usual} {each("log", "-", "")}", input: sample_log())
-      == CommandResult { stdout: ann_session() + bob_session() }
+    expect run_command("{usual} {each("log", "-", "")}", input: sample_log()) == CommandResult {
+      stdout: ann_session() + bob_session(),
+      stderr: "sessionize: 1 late event; at worst, line 5 was 5.5s behind line 2\n",
+    }
+
     expect read_file("late") == late_record()
   })
 }
@@ -144,5 +147,15 @@ test "a signal ends the log, and what was read is still written" with scenarios 
     expect process.wait_for_exit(1s) == exit_code
     expect process.stdout() == ann_session() + bob_session()
     expect read_file("late") == late_record()
+  })
+}
+
+test "the warning about late events points to a line with a wrong date" with scenarios {
+  with_tool(() => {
+    wrong = `{"time":1000000000,"user":"bob"}`
+    result = run_command(usual, input: lines([login, wrong, logout, too_late, delayed]))
+    expect result.exit_code == 0
+    expect result.stderr
+      == "sessionize: 3 late events; at worst, line 4 was 999999985s behind line 2\n"
   })
 }
