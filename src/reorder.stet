@@ -18,7 +18,7 @@ pub type Buffer {
   claim every event in @held.items() { event.time <= @newest_time }
 
 // No time is before this one, so the first event is never late.
-pub const earliest = Moment.checked_from_micros(-(1 << 59)) else panic("not a Moment")
+const earliest = Moment.checked_from_micros(-(1 << 59)) else panic("not a Moment")
 
 // Events with the same time keep the order of their lines.
 fn comes_before(a: Event, b: Event) -> Bool {

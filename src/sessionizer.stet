@@ -29,6 +29,9 @@ pub fn Sessionizer.new(idle_timeout: Duration, skew: Duration) -> Sessionizer {
   claim every event: Event { result.copies(event) == 0 }
   claim result.grouper.idle_timeout == idle_timeout and result.buffer.skew == skew
 
+  // Nothing can be late until an event has been read.
+  claim every time: Moment { result.buffer.newest_time <= time }
+
   buffer = Buffer(skew)
   Sessionizer { grouper: Grouper(idle_timeout, buffer.settled_time()), buffer }
 }
@@ -71,6 +74,7 @@ pub fn Sessionizer.add(edit self, take event: Event) -> Outcome {
     result.copies(other) + @copies(other) == (old self).copies(other) + [old event].count_of(other)
   }
 
+  // It's late exactly when it's more than the skew behind the newest event so far.
   claim (result is :late(_))
     == (old @buffer.newest_time.micros() - (old event).time.micros() > @buffer.skew.micros())
   claim @buffer.newest_time == max(old @buffer.newest_time, (old event).time)
