@@ -139,7 +139,7 @@ fn open_log(path: Path?, late_path: Path) -> io.Reader {
   if take redirected is some(file) { file.into_reader() } else { io.reader_or_stdin(path) }
 }
 
-// Returns the exit code of a run that reached the end of the log.
+// Returns 1 if any line was skipped, and otherwise 0.
 fn sessionize(options: Options) -> u8 {
   format = LogFormat {
     user_field: options.user_field,
@@ -163,8 +163,12 @@ fn sessionize(options: Options) -> u8 {
 
   // However the reading stopped, the events that were read still have to be written.
   run.finish()
-  if signal is some(received) { Signals.exit_with_signal(received) }
-  if read_error is some(e) { fail Failure.read_failed("the log was cut short: {e}") }
+  if signal is some(received) {
+    Signals.exit_with_signal(received)
+  } else if read_error is some(e) {
+    fail Failure.read_failed("the log was cut short: {e}")
+  }
+
   exit_code
 }
 

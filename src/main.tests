@@ -145,6 +145,7 @@ test "a signal ends the log, and what was read is still written" with scenarios 
     (signal, exit_code) = each((unix.SignalKind.int, 130), (:term, 143), (:hup, 129))
     process.signal(signal)
     expect process.wait_for_exit(1s) == exit_code
+    expect not process.stderr().contains("cut short")
     expect process.stdout() == ann_session() + bob_session()
     expect read_file("late") == late_record()
   })
