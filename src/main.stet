@@ -119,15 +119,9 @@ fn is_one_file(first: io.Stat?, second: io.Stat?) -> Bool {
 
 // Opens the log, unless two of the run's streams are one file, where one would spoil the other.
 fn open_log(path: Path?, late_path: Path) -> io.Reader {
-  redirected = if path is none { io.open_stdin() } else { none }
-  log = if path is some(named) {
-    io.stat(named)
-  } else if redirected is some(file) {
-    file.stat()
-  } else {
-    none
-  }
-
+  log_path: Path = path else "/dev/stdin"
+  log = io.stat(log_path)
+  if log?.kind == :folder { fail io.error(log_path, :is_folder) }
   late = io.stat(late_path)
   sessions = io.stat("/dev/stdout")
   if is_one_file(late, log) { fail Failure.bad_option("--late is the log itself") }
@@ -136,7 +130,7 @@ fn open_log(path: Path?, late_path: Path) -> io.Reader {
     fail Failure.bad_option("--late is where the sessions are going")
   }
 
-  if take redirected is some(file) { file.into_reader() } else { io.reader_or_stdin(path) }
+  io.reader_or_stdin(path)
 }
 
 // Returns 1 if any line was skipped, and otherwise 0.

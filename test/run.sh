@@ -44,6 +44,7 @@ expect_exit 2 sessionize --late hard_link log
 expect_exit 2 sessionize --late soft_link log
 expect_exit 2 sessionize --late log < log
 expect_text err '--late is the log itself'
+{ read -r _header; expect_exit 2 sessionize --late log; } < log
 expect_exit 2 sessionize --late late log >> log
 expect_text err 'standard output is the log itself'
 cmp log original
@@ -52,6 +53,11 @@ expect_text err '--late is where the sessions are going'
 
 expect_exit 0 sessionize --late late < log > redirected
 diff sessions redirected
+
+# A folder that's given as the log doesn't cost the last run's report.
+mkdir folder
+expect_exit 2 sessionize --late late folder
+expect_text late '"behind_line":2'
 
 if [ -e /dev/full ]; then
   expect_exit 3 sessionize --late late log > /dev/full
