@@ -21,3 +21,25 @@
 5. An event is late only if it's further behind than the skew allows, and then it always is.
 6. A sitting is never cut in two without cause, and the reason given for its end is true.
 7. The log that's being read is never overwritten.
+
+## Other rules
+- Events with the same time keep the order of their lines. Times are compared to the microsecond.
+- A gap of exactly the idle timeout keeps a session open, and an event that's behind by exactly the
+  skew isn't late.
+- Only the log's times count, never the clock. So on a live stream, an idle session is written when
+  a later event shows that it has timed out.
+- Sessions are written in the order in which they end. Those that time out together, or are open
+  when the log ends, go by the time of their last event, and then by user.
+- A session's duration runs from its first event to its last, and leaves out the idle time after it.
+- An event that meets both conditions is a session by itself.
+- A late event has no effect on any session, even if it meets a condition.
+- A user is a text or a number, and is written as a text. So `42` and `"42"` are one user.
+- Blank lines are ignored. If a line repeats a name, its last value counts.
+- In a condition, a missing field is null. A comparison with a null or between types is false,
+  apart from `= null`, and `a != b` means `not a = b`.
+- In a condition, a text that's compared with a date or a time is read as one, and a list or an
+  object is compared as its JSON text. `contains`, `starts_with` and `like` ignore ASCII case.
+- If any events were late, one line on standard error counts them and names the furthest behind.
+- SIGINT, SIGTERM, SIGHUP or a read error ends the log there. What was read is written, and the tool
+  then ends by that signal, or with 2. If the sessions' reader goes away, it ends with 141.
+- The tool refuses to run if any two of the log, the late report and standard output are one file.
