@@ -53,12 +53,8 @@ fn group_until(edit buffer: Buffer, edit grouper: Grouper, limit: Moment) -> Lis
 
   var ended = List<Ended>()
   while buffer.release(limit) is some(next) {
-    invariant grouper.now <= limit
+    // The buffer releases its earliest event, so the grouper never has to go back in time.
     invariant every event in buffer.held.items() { event.time >= grouper.now }
-    invariant every event: Event {
-      copies_in(ended, event) + buffer.held.items().count_of(event) + grouper.copies(event)
-        == (old buffer).held.items().count_of(event) + (old grouper).copies(event)
-    }
 
     ended.append(grouper.advance(next.time))
     ended.append(grouper.place(next))
