@@ -1,4 +1,5 @@
 // These tests run the real main on a simulated machine.
+import json
 import unix
 import server/scenarios {
   CommandResult, becomes_true, read_file, run_command, start_command, write_file,
@@ -158,5 +159,125 @@ test "the warning about late events points to a line with a wrong date" with sce
     expect result.exit_code == 0
     expect result.stderr
       == "sessionize: 3 late events; at worst, line 4 was 999999985s behind line 2\n"
+  })
+}
+
+// Runs the tool on events of one user, ten seconds apart, which have these other fields. Describes
+// each session by its start reason, its events' times and its end reason.
+fn sessions_of(start: Str, end: Str, fields: [Str]) -> List<Text> {
+  var log = ""
+  for index, others in fields {
+    comma = if others.is_empty() { "" } else { "," }
+    log.add("\{\"time\":{10 * (index + 1)},\"user\":\"ann\"{comma}{others}}\n")
+  }
+
+  options = "--start '{start}' --end '{end}' --idle 30m --skew 5s --late late"
+  result = run_command(options, input: log)
+  expect result.exit_code == 0 and result.stderr == ""
+  result.stdout.lines().map(line => {
+    record = json.parse(line)
+    times = record.at("events").items().map(event => event.at("time").int())
+    "{record.at("start_reason").text()} {times} {record.at("end_reason").text()}"
+  })
+}
+
+test "a direct visit doesn't come from our own site" with scenarios {
+  with_tool(() => {
+    start = each(
+      `referrer.host != "shop.example"`,
+      `not referrer.host = "shop.example"`,
+      "referrer.host = null",
+    )
+    expect sessions_of(start, "false", [`"referrer":{"host":"shop.example"}`, ""])
+      == ["activity [10] restart", "start_condition [20] end_of_input"]
+  })
+}
+
+test "a dotted field is null wherever the way to it ends" with scenarios {
+  with_tool(() => {
+    expect sessions_of("false", "auth.token.id = null", [
+      `"auth":{"token":{"id":1}}`,
+      "",
+      `"auth":null`,
+      `"auth":{"token":"expired"}`,
+      `"auth":{"token":{"id":0}}`,
+      `"auth":{"token":{}}`,
+    ])
+      == [
+        "activity [10, 20] end_condition",
+        "activity [30] end_condition",
+        "activity [40] end_condition",
+        "activity [50, 60] end_condition",
+      ]
+  })
+}
+
+test "a negated comparison holds when the parent is missing" with scenarios {
+  with_tool(() => {
+    expect sessions_of(`page.path not starts_with "/app"`, `device.os not in ("ios", "android")`, [
+      `"page":{"path":"/app/a"},"device":{"os":"ios"}`,
+      `"device":{"os":"android"}`,
+      `"page":{"path":"/app/b"}`,
+      `"page":{"path":"/app/c"},"device":{"os":"ios"}`,
+    ])
+      == [
+        "activity [10] restart",
+        "start_condition [20, 30] end_condition",
+        "activity [40] end_of_input",
+      ]
+  })
+}
+
+test "through a list, != is about every object, and a written any is about one" with scenarios {
+  with_tool(() => {
+    expect sessions_of("errors.code != 7", "errors.any(code != 7)", [
+      `"errors":[{"code":7}]`,
+      `"errors":[{"code":7},{"code":8}]`,
+      `"errors":[]`,
+      "",
+      `"errors":[{"code":8}]`,
+    ])
+      == [
+        "activity [10, 20] end_condition",
+        "start_condition [30] restart",
+        "start_condition [40] restart",
+        "start_condition [50] end_condition",
+      ]
+  })
+}
+
+test "through a list, a field is null only if no object has a value for it" with scenarios {
+  with_tool(() => {
+    expect sessions_of("errors.code = null", "errors.code != null", [
+      `"errors":[]`,
+      `"errors":[{"code":null},{}]`,
+      `"errors":[{},{"code":7}]`,
+    ]) == ["start_condition [10] restart", "start_condition [20, 30] end_condition"]
+  })
+}
+
+test "a parent may be missing on the right of a comparison, or inside any" with scenarios {
+  with_tool(() => {
+    expect sessions_of("to.host != from.host", "items.any(seller.id != ^user)", [
+      `"to":{"host":"a"},"from":{"host":"a"},"items":[{"seller":{"id":"ann"}}]`,
+      `"to":{"host":"a"}`,
+      `"to":{"host":"b"},"from":{"host":"b"},"items":[{"seller":{"id":"ann"}},{"sku":1}]`,
+    ]) == ["activity [10] restart", "start_condition [20, 30] end_condition"]
+  })
+}
+
+test "a dot in backticks, a text or a number isn't a step" with scenarios {
+  with_tool(() => {
+    expect sessions_of("`event.action` = \"a.b != c\"", "load.avg > 1.5 or job.done", [
+      `"load":{"avg":1.5}`,
+      `"event.action":"a.b != c"`,
+      `"event":{"action":"a.b != c"},"job":{"done":true}`,
+      `"load":{"avg":2}`,
+    ])
+      == [
+        "activity [10] restart",
+        "start_condition [20, 30] end_condition",
+        "activity [40] end_condition",
+      ]
   })
 }
