@@ -1,5 +1,6 @@
 fn meets(event: Str, condition: Str) -> Bool {
-  parse(condition).is_met_by(json.parse(event).root())
+  document = json.parse_with(event, json.Options { allow_duplicates: true })
+  parse(condition).is_met_by(document.root())
 }
 
 test "texts, numbers and flags" {
@@ -49,4 +50,197 @@ test "a text is read as a time only when it's compared with one" {
 
 test "a condition that can't be tested is refused" {
   expect parse(each("", "event =", "a = $b", "^a = 1", "a.any(^^b = 1)")) fails Invalid { .. }
+}
+
+// ## A plain model
+// It has its own events and its own syntax tree, and gives the real code only their text. There are
+// few names and values, so that a condition's fields are often in the event.
+
+table Key | text: Str | written: Str {
+  word    | "a"       | "a"
+  quoted  | "a.a"     | "`a.a`"
+}
+
+table Scalar | json: Str | kind: Str {
+  flag       | "true"    | "flag"
+  low        | "1"       | "number"
+  high       | "1.5"     | "number"
+  short      | `"x"`     | "text"
+  long       | `"x.y"`   | "text"
+}
+
+type Data = null | scalar(Scalar) | list(List<Data>) | object(Object)
+data Object { members: List<(Key, Data)> }
+
+// `carets` is taken modulo the number of scopes, so that it never steps out of the event.
+data Field { carets: u8, parents: Parents, last: Key }
+type Parents = List<Key> where it.size <= 3
+type Side = field(Field) | scalar(Scalar)
+
+table Operator | plain: Str    | negated: Str {
+  equal        | "="           | "!="
+  contains     | "contains"    | "not contains"
+  starts_with  | "starts_with" | "not starts_with"
+  like         | "like"        | "not like"
+}
+
+// These are the comparisons that have a negated form.
+type Check = compare(Side, Operator, Side) | one_of(Field, List<Scalar>) | is_null(Field)
+
+type Rule =
+  | plain(Check)
+  | negated(Check)
+  | less(Side, Side)
+  | any(Field, Rule)
+  | opposite(Rule)
+  | both(Rule, Rule)
+
+fn Object.json(self) -> Text {
+  "\{" + @members.map(((key, value)) => "\"{key.text}\":{value.json()}").join(",") + "}"
+}
+
+fn Data.json(self) -> Text {
+  match self {
+    :null => "null"
+    :scalar(scalar) => scalar.json
+    :list(items) => "[" + items.map(item => item.json()).join(",") + "]"
+    :object(object) => object.json()
+  }
+}
+
+fn Field.written(self, scope_count: Int) -> Text {
+  "^".repeat(Int(@carets) % scope_count) + (@parents + [@last]).map(key => key.written).join(".")
+}
+
+fn Side.written(self, scope_count: Int) -> Text {
+  match self {
+    :field(field) => field.written(scope_count)
+    :scalar(scalar) => scalar.json
+  }
+}
+
+fn Check.written(self, scope_count: Int, is_negated: Bool) -> Text {
+  match self {
+    :compare(left, operator, right) => {
+      sign = if is_negated { operator.negated } else { operator.plain }
+      "{left.written(scope_count)} {sign} {right.written(scope_count)}"
+    }
+    :one_of(field, scalars) => {
+      sign = if is_negated { "not in" } else { "in" }
+      "{field.written(scope_count)} {sign} ({scalars.map(scalar => scalar.json).join(",")})"
+    }
+    :is_null(field) => "{field.written(scope_count)} {if is_negated { "!=" } else { "=" }} null"
+  }
+}
+
+fn Rule.written(self, scope_count: Int) -> Text {
+  match self {
+    :plain(check) => check.written(scope_count, false)
+    :negated(check) => check.written(scope_count, true)
+    :less(left, right) => "{left.written(scope_count)} < {right.written(scope_count)}"
+    :any(field, inner) => "{field.written(scope_count)}.any({inner.written(scope_count + 1)})"
+    :opposite(inner) => "not {inner.written(scope_count)}"
+    :both(first, second) => "({first.written(scope_count)} and {second.written(scope_count)})"
+  }
+}
+
+fn Data.objects(self) -> List<Object> {
+  match self {
+    :object(object) => [object]
+    :list(items) => items.filter_map(item => if item is :object(object) { object } else { none })
+    :null | :scalar(_) => []
+  }
+}
+
+// Returns the field's values other than null.
+fn Field.values(self, scopes: [Object]) -> List<Data> {
+  var values: List<Data> = [:object(scopes.reversed()[Int(@carets) % scopes.size])]
+  for key in @parents + [@last] {
+    values = values
+      .flat_map(value => value.objects())
+      .filter_map(object => object.members.last_where(member => member.0 == key)?.1)
+  }
+
+  values.filter(value => value is not :null)
+}
+
+// What a comparison sees of a value. A list or an object is its JSON text.
+data Comparable { kind: Str, text: Text }
+
+fn Side.values(self, scopes: [Object]) -> List<Comparable> {
+  values: List<Data> = match self {
+    :field(field) => field.values(scopes)
+    :scalar(scalar) => [:scalar(scalar)]
+  }
+
+  values.map(value => match value {
+    :scalar(scalar) => Comparable { kind: scalar.kind, text: scalar.json.trim_chars("\"") }
+    else => Comparable { kind: "text", text: value.json() }
+  })
+}
+
+fn any_pair(left: Side, right: Side, scopes: [Object], holds: fn(Str, Str, Str) -> Bool) -> Bool {
+  left.values(scopes).any(a => {
+    right.values(scopes).any(b => a.kind == b.kind and holds(a.kind, a.text, b.text))
+  })
+}
+
+fn Check.holds(self, scopes: [Object]) -> Bool {
+  match self {
+    :compare(left, operator, right) => any_pair(
+      left,
+      right,
+      scopes,
+      (kind, a, b) => match operator {
+        :equal => a == b
+        :contains => kind == "text" and a.contains(b)
+        :starts_with => kind == "text" and a.starts_with(b)
+        :like => kind == "text" and a == b  // No value has a wildcard.
+      },
+    )
+    :one_of(field, scalars) =>
+      scalars.any(scalar => Check.compare(:field(field), :equal, :scalar(scalar)).holds(scopes))
+    :is_null(field) => field.values(scopes).is_empty()
+  }
+}
+
+fn Rule.holds(self, scopes: [Object]) -> Bool {
+  match self {
+    :plain(check) => check.holds(scopes)
+    :negated(check) => not check.holds(scopes)
+    // The two numbers are in the same order as their texts.
+    :less(left, right) => any_pair(left, right, scopes, (_, a, b) => a < b)
+    :any(field, inner) => field.values(scopes)
+      .flat_map(value => value.objects())
+      .any(object => inner.holds(scopes + [object]))
+    :opposite(inner) => not inner.holds(scopes)
+    :both(first, second) => first.holds(scopes) and second.holds(scopes)
+  }
+}
+
+// This tries every pair from two lists, since most single pairs have little in common.
+test "a condition agrees with the model" (rules: List<Rule>, events: List<Object>) {
+  for rule in rules {
+    written = rule.written(1)
+    for event in events {
+      expect (written, event.json(), meets(event.json(), written))
+        == (written, event.json(), rule.holds([event]))
+    }
+  }
+}
+
+test "a negated comparison is the opposite of the plain one" (checks: List<Check>, event: Object) {
+  for check in checks {
+    expect meets(event.json(), check.written(1, true))
+      == meets(event.json(), "not {check.written(1, false)}")
+  }
+}
+
+test "a field is null however far above it the event stops" {
+  depth = each(1..=5)
+  parent = each(`{}`, "null", `"x"`, "0", "true", "false", "[]", `[{}]`, "[1,null]")
+  event = `{"a":`.repeat(depth) + parent + "}".repeat(depth)
+  field = "a" + ".a".repeat(depth + each(0..3))
+  expect meets(event, "{field} = null and {field} != 0 and 0 != {field} and {field} != {field}")
+  expect not meets(event, "{field} != null or {field} = 0 or {field} <= {field} or {field}")
 }
