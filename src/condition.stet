@@ -1,19 +1,22 @@
 // Start and end conditions: filters that are tested against an event's JSON.
 import decimal
-import filters { Filter, Name, Operand, Value }
+import filters { Comparison, Filter, Name, Operand, Value }
 import json { Node }
 import time
+import ./dotted
 
 pub type Condition { filter: Filter }
 
 pub data Invalid { message: Text }
 
 pub fn parse(text: Str) -> Condition {
-  filter = filters.parse(text) catch e { fail Invalid { message: e.public_message() } }
-  if filter.paths() is none {
+  // The text is checked as it was written, so that a message points to the right byte.
+  written = filters.parse(text) catch e { fail Invalid { message: e.public_message() } }
+  if written.paths() is none {
     fail Invalid { message: "it's nested too deeply, or a ^ steps out of the event" }
   }
 
+  filter = filters.parse(dotted.join_steps(text)) catch _ { panic("joining steps keeps it valid") }
   Condition { filter }
 }
 
@@ -29,25 +32,48 @@ fn passes(filter: Filter, scopes: [Node]) -> Bool {
     :all_of(parts) => parts.all(part => passes(part, scopes))
     :any_of(parts) => parts.any(part => passes(part, scopes))
     :none_of(parts) => not parts.any(part => passes(part, scopes))
-    :exists(name, inner) =>
-      objects_in(look_up(name, scopes)).any(object => passes(inner, scopes + [object]))
-    :compare(left, _, right) => test_fields(filter, scopes, is_time(left) or is_time(right))
+    :exists(name, inner) => any_node(name, scopes, node => {
+      objects_in(node).any(object => passes(inner, scopes + [object]))
+    })
+    :compare(left, comparison, right) => {
+      // JSON has no times, so a text is read as one when it's compared with one.
+      reads_times = is_time(left) or is_time(right)
+      any_value(left, scopes, reads_times, a => {
+        any_value(right, scopes, reads_times, b => compares(a, comparison, b))
+      })
+    }
     :one_of(operand, values) =>
       values.any(value => passes(:compare(operand, :equal, :value(value)), scopes))
-    :is_null(_) => test_fields(filter, scopes, false)
+    :is_null(:field(name)) => not any_node(name, scopes, node => node.has_value())
+    :is_null(:value(value)) => value is :null
   }
 }
 
-// JSON has no times, so a text is read as one when it's compared with one.
-fn test_fields(filter: Filter, scopes: [Node], reads_times: Bool) -> Bool {
-  filter.evaluate(name => value_of(look_up(name, scopes), reads_times), (_, _) => none) == true
+fn compares(left: Value, comparison: Comparison, right: Value) -> Bool {
+  Filter.compare(:value(left), comparison, :value(right)).evaluate(_ => none, (_, _) => none)
+    == true
 }
 
 fn is_time(operand: Operand) -> Bool { operand is :value(:time(_) | :date(_)) }
 
-// `parse` has checked that no name steps out of the event.
-fn look_up(name: Name, scopes: [Node]) -> Node {
-  scopes[scopes.size - 1 - name.levels_up].at(name.text)
+fn any_value(operand: Operand, scopes: [Node], reads_times: Bool, test: fn(Value) -> Bool) -> Bool {
+  match operand {
+    :value(value) => test(value)
+    :field(name) =>
+      any_node(name, scopes, node => value_of(node, reads_times) is some(value) and test(value))
+  }
+}
+
+// Tests what a field leads to: one node for each object of a list that it goes through, and none
+// if a step on the way has no objects. `parse` has checked that no name steps out of the event.
+fn any_node(name: Name, scopes: [Node], test: fn(Node) -> Bool) -> Bool {
+  any_below(scopes[scopes.size - 1 - name.levels_up], name.text, test)
+}
+
+fn any_below(object: Node, steps: Str, test: fn(Node) -> Bool) -> Bool {
+  (step, after) = steps.cut(dotted.separator)
+  rest = after else return test(object.at(step))
+  objects_in(object.at(step)).any(inner => any_below(inner, rest, test))
 }
 
 fn objects_in(node: Node) -> List<Node> {

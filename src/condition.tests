@@ -1,3 +1,5 @@
+import random
+
 fn meets(event: Str, condition: Str) -> Bool {
   document = json.parse_with(event, json.Options { allow_duplicates: true })
   parse(condition).is_met_by(document.root())
@@ -50,6 +52,71 @@ test "a text is read as a time only when it's compared with one" {
 
 test "a condition that can't be tested is refused" {
   expect parse(each("", "event =", "a = $b", "^a = 1", "a.any(^^b = 1)")) fails Invalid { .. }
+}
+
+test "a step may be spelled in any way that the library allows" {
+  event = `{"a":{"0":{"5":1},"é":1,"not":1,"any":{"any":1},"":1,"x'\"\\":1,"b":{"c":1}},"n":1}`
+  field = each(
+    "a.0.5",
+    "a . 0\t.\n5",
+    "a.é",
+    "a.not",
+    "a.any.any",
+    "a.``",
+    "`a`.`x'\"\\\\`",
+    "a.`x\\'\\\"\\\\`",
+  )
+  expect meets(event, "{field} = 1 and n={field} and {field} in(1) and not {field} != 1.0")
+  expect meets(event, "a.b.any(^ {field} = c)")
+  expect meets(`{}`, "{field} != 1 and {field} = null")
+}
+
+test "any may be spelled in any way that the library allows" {
+  any = each("a.b.any", "a . b . any ", "a.b.`any`")
+  expect meets(`{"a":{"b":[{"c":1},{"c":2}]},"n":1}`, "{any}(c != ^n) and {any}()")
+  expect not meets(`{"a":{}}`, "{any}(c != 1) or {any}()")
+}
+
+test "a dot in a value isn't a step" {
+  event = `{"a":{"n":-0.5,"at":"2027-01-07T09:00:00.5Z","text":"x'.y\".z"}}`
+  expect meets(event, "a.n = -.5 and a.n < 1.e5 and a.n in (-5.0e-1) and 1.5>a.n")
+  expect meets(event, "a.at = 2027-01-07T10:00:00.5+01:00")
+  expect meets(event, `a.text = 'x\'.y".z' and a.text = "x'.y\".z"`)
+  expect meets(`{"0":{"5":1},"a":{}}`, "a.any(^0.5 = 1)")
+  expect meets("\{\"x`.y\":\{\"z\":1}}", "`x\\`.y`.z = 1")
+}
+
+test "each side of a comparison goes through a list by itself" {
+  expect meets(`{"a":[{"b":1},{"b":2}]}`, "a.b < a.b and a.b = a.b and not a.any(b < b)")
+}
+
+test "a refusal points to the text as it was written" {
+  expect parse("a . b.c = ") fails Invalid { message: "expected a name or a value at byte 10" }
+}
+
+test "every short text is refused, or names the fields that the library finds in it" {
+  pieces = ["a", "0", ".", " ", "^", "`", "'", "\\", "=", "-", "any(", ")"]
+  for number in 0..pieces.size.pow(5) {
+    var text = "a.any("
+    for place in 0..5 {
+      text.add(pieces[number / pieces.size.pow(place) % pieces.size])
+    }
+
+    text.add(")")
+    condition = parse(text) catch _ { continue }
+    expect (text, steps_named(condition.filter)) == (text, steps_named(filters.parse(text)))
+  }
+}
+
+// Returns the steps to each field that a filter names, and to each of its parents.
+fn steps_named(filter: Filter) -> Set<List<Text>> {
+  var named = Set<List<Text>>()
+  for path in filter.paths() else panic("it was accepted") {
+    steps: List<Text> = path.flat_map(name => name.split(dotted.separator).map(step => "{step}"))
+    for size in 1..=steps.size { named.add(steps[..size]) }
+  }
+
+  named
 }
 
 // ## A plain model
@@ -218,21 +285,53 @@ fn Rule.holds(self, scopes: [Object]) -> Bool {
   }
 }
 
-// This tries every pair from two lists, since most single pairs have little in common.
-test "a condition agrees with the model" (rules: List<Rule>, events: List<Object>) {
-  for rule in rules {
-    written = rule.written(1)
-    for event in events {
-      expect (written, event.json(), meets(event.json(), written))
-        == (written, event.json(), rule.holds([event]))
+// Generated Objects are too sparse for a field to go through a list of several, so these are drawn
+// by hand.
+fn draw_object(edit rng: random.Rng, depth: Int) -> Object {
+  var members = List<(Key, Data)>()
+  for key in Key.all {
+    if rng.below(5) > 0 { members.push((key, draw_data(edit rng, depth))) }
+  }
+
+  Object { members }
+}
+
+fn draw_data(edit rng: random.Rng, depth: Int) -> Data {
+  match rng.below(if depth > 0 { 10 } else { 4 }) {
+    0 => :null
+    1..=3 => :scalar(Scalar.all[rng.below(Scalar.all.size)])
+    4..=5 => :object(draw_object(edit rng, depth - 1))
+    else => :list(List.filled_by(rng.below(4), _ => {
+      if rng.below(4) > 0 {
+        Data.object(draw_object(edit rng, depth - 1))
+      } else {
+        draw_data(edit rng, depth - 1)
+      }
+    }))
+  }
+}
+
+fn draw_events(seed: u64) -> List<Object> {
+  var rng = random.new(seed)
+  List.filled_by(12, index => draw_object(edit rng, index % 4))
+}
+
+test "a condition agrees with the model" (rules: List<Rule>, seed: u64) {
+  for event in draw_events(seed) {
+    logged = event.json()
+    for rule in rules {
+      written = rule.written(1)
+      expect (written, logged, meets(logged, written)) == (written, logged, rule.holds([event]))
     }
   }
 }
 
-test "a negated comparison is the opposite of the plain one" (checks: List<Check>, event: Object) {
-  for check in checks {
-    expect meets(event.json(), check.written(1, true))
-      == meets(event.json(), "not {check.written(1, false)}")
+test "a negated comparison is the opposite of the plain one" (checks: List<Check>, seed: u64) {
+  for event in draw_events(seed) {
+    logged = event.json()
+    for check in checks {
+      expect meets(logged, check.written(1, true)) == meets(logged, "not {check.written(1, false)}")
+    }
   }
 }
 
