@@ -83,3 +83,22 @@ test "a damaged line is read or refused, and never panics" (position: u8, new_by
   event = plain_format().read(1, line) catch _ { return }
   expect plain_format().read(1, event.json) == event
 }
+
+// A list at every step puts the field as deep in the event as its name can reach.
+test "a condition finds a field at every depth that it can name" {
+  var field = "a", value = "1"
+  loop {
+    format = LogFormat {
+      ..plain_format(),
+      start: condition.parse("{field} = 1") catch _ { break },
+      end: condition.parse("{field} = null"),
+    }
+
+    event = format.read(1, `{"time":0,"user":"ann","a":` + value + "}")
+    expect (field, event.is_start, event.is_end) == (field, true, false)
+    field += ".a"
+    value = `[{"a":` + value + "}]"
+  }
+
+  expect field.count(".") > 100
+}
