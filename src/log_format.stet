@@ -39,8 +39,9 @@ pub fn LogFormat.describe(self, problem: NotEvent) -> Text {
   }
 }
 
-// Some loggers repeat a name, and then its last value counts.
-const json_options = json.Options { allow_duplicates: true, keep_deeper_raw: true }
+// Some loggers repeat a name, and then its last value counts. A line is parsed as deep as a
+// condition can reach, which is the event itself, and a list and an object for each of 100 dots.
+const json_options = json.Options { allow_duplicates: true, max_depth: 201, keep_deeper_raw: true }
 
 pub fn LogFormat.read(self, line: Int, bytes: [u8]) -> Event {
   document = json.parse_with(bytes, json_options) catch _ { fail NotEvent.not_json }
