@@ -1,16 +1,7 @@
 # Notes
 
 ## Open questions
-- **Where does an event go if its user has no open session, and it doesn't meet the start
-  condition?** The spec has filters define starts, but also puts every event in a session or in the
-  late report. So it opens a session, whose `start_reason` is `activity`. These are easy to drop.
-- **What does a start event do to an open session?** It ends it, with the reason `restart`, and
-  opens the next. So a start condition should be something that happens once in a sitting.
-- **What is lateness measured against?** The newest time so far in the whole stream, from any user.
-  So one event dated far in the future makes all that follow it late. It can't be told from a quiet
-  spell in the log, so it's believed, and the late report names its line.
-- **Is a line with no user or no time an event?** No, since it can be neither placed nor called
-  late. It's reported on standard error, the run goes on, and the exit code is 1.
+None.
 
 ## Rules that must always hold
 1. No event is lost or repeated: each is in exactly one session, or in the late report.
@@ -23,6 +14,13 @@
 7. The log that's being read is never overwritten.
 
 ## Other rules
+- An event whose user has no open session opens one, even if it doesn't meet the start condition.
+  That session's `start_reason` is `activity`.
+- A start event ends its user's open session, with the reason `restart`, and opens the next.
+- Lateness is measured against the newest time so far in the whole stream, from any user. So one
+  event dated far in the future makes all that follow it late, and the late report names its line.
+- A line with no user or no time isn't an event. It's reported on standard error, the run goes on,
+  and the exit code is 1.
 - Events with the same time keep the order of their lines. Times are compared to the microsecond.
 - A gap of exactly the idle timeout keeps a session open, and an event that's behind by exactly the
   skew isn't late.
