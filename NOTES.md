@@ -12,6 +12,10 @@ None.
 5. An event is late only if it's further behind than the skew allows, and then it always is.
 6. A sitting is never cut in two without cause, and the reason given for its end is true.
 7. The log that's being read is never overwritten.
+8. `a != b` and `not a = b` give the same sessions, whatever the fields are and whatever the event
+   holds. So do `not in`, `not like`, `not contains` and `not starts_with`, and `not` before their
+   plain forms.
+9. In a condition, a missing field is null, however deep it is.
 
 ## Other rules
 - An event whose user has no open session opens one, even if it doesn't meet the start condition.
@@ -33,8 +37,14 @@ None.
 - A late event has no effect on any session, even if it meets a condition.
 - A user is a text or a number, and is written as a text. So `42` and `"42"` are one user.
 - Blank lines are ignored. If a line repeats a name, its last value counts.
-- In a condition, a missing field is null. A comparison with a null or between types is false,
-  apart from `= null`, and `a != b` means `not a = b`.
+- In a condition, a comparison with a null or between types is false, apart from `= null`. So
+  `a = b` is false if both are missing, and `a != b` is true.
+- A dotted field is null if a step on the way to it is missing, or is a null, a text, a number, true
+  or false.
+- A dotted field that goes through a list has a value in each of the list's objects, and its other
+  items are ignored, even lists. A comparison holds if it holds for one value, or for one pair if
+  both sides have several. `= null` holds only if there's no value other than null.
+- A written `any(…)` needs an object that meets its condition, so it's false if there are none.
 - In a condition, a text that's compared with a date or a time is read as one, and a list or an
   object is compared as its JSON text. `contains`, `starts_with` and `like` ignore ASCII case.
 - If any events were late, one line on standard error counts them and names the furthest behind.
