@@ -162,6 +162,15 @@ test "the warning about late events points to a line with a wrong date" with sce
   })
 }
 
+test "a late event is measured from the first line that had the newest time" with scenarios {
+  with_tool(() => {
+    tied = `{"time":20.5,"user":"bob"}`
+    result = run_command(usual, input: lines([login, logout, tied, delayed, too_late, too_late]))
+    expect read_file("late") == late_record() + late_record().replace(`"line":5`, `"line":6`)
+    expect result.stderr == "sessionize: 2 late events; at worst, line 5 was 5.5s behind line 2\n"
+  })
+}
+
 // Runs the tool on events of one user, ten seconds apart, which have these other fields. Describes
 // each session by its start reason, its events' times and its end reason.
 fn sessions_of(start: Str, end: Str, fields: [Str]) -> List<Text> {

@@ -4,7 +4,18 @@ import ./event { Event }
 // An event that arrived too far behind an earlier line's.
 pub data Late { event: Event, newest_time: Moment, newest_line: Int }
 
-pub fn Late.behind(self) -> Duration { @newest_time - @event.time }
+pub fn Late.behind(self) -> Duration {
+  claim result.micros() == @newest_time.micros() - @event.time.micros()
+
+  @newest_time - @event.time
+}
+
+// No event of the log is after `time`, and the first to have that time is on `line`.
+pub spec fn is_newest(log: [Event], time: Moment, line: Int) -> Bool {
+  (every event in log { event.time <= time }) and any at, first in log {
+    first.time == time and first.line == line and every i in 0..at { log[i].time < time }
+  }
+}
 
 pub type Buffer {
   pub readonly skew: Duration,
@@ -12,10 +23,14 @@ pub type Buffer {
   pub readonly newest_time: Moment = earliest,
   newest_line: Int = 0,
   pub readonly held: Heap<Event> = Heap(),
+  // Every event so far, late or not, in the order in which they arrived.
+  pub readonly arrived: ProofOnly<List<Event>> = proof_only([]),
 }
   claim @skew >= 0s
   claim is_heap(@held.items(), comes_before)
   claim every event in @held.items() { event.time <= @newest_time }
+  claim every event in @arrived { event.time <= @newest_time }
+  claim @newest_time == earliest or is_newest(@arrived, @newest_time, @newest_line)
 
 // No time is before this one, so the first event is never late.
 const earliest = Moment.checked_from_micros(-(1 << 59)) else panic("not a Moment")
@@ -27,7 +42,7 @@ fn comes_before(a: Event, b: Event) -> Bool {
 
 pub fn Buffer.new(skew: Duration) -> Buffer {
   require skew >= 0s
-  claim result.skew == skew and result.held.is_empty()
+  claim result.skew == skew and result.held.is_empty() and result.arrived.size == 0
 
   Buffer { skew }
 }
@@ -38,7 +53,12 @@ pub fn Buffer.settled_time(self) -> Moment { @newest_time - @skew }
 // Holds the event, or hands it back if it's late.
 pub fn Buffer.add(edit self, take event: Event) -> Late? {
   claim (result is not none) == (old @newest_time - (old event).time > @skew)
-  claim if result is some(late) { late.event == old event and identical(self, old self) }
+  claim @arrived == old @arrived + [old event]
+  claim if result is some(late) {
+    late.event == old event and identical(self, Buffer { ..old self, arrived: @arrived })
+  }
+
+  claim if result is some(late) { is_newest(old @arrived, late.newest_time, late.newest_line) }
   claim if result is none {
     is_permutation(@held.items(), (old @held).items() + [old event])
   }
@@ -46,6 +66,7 @@ pub fn Buffer.add(edit self, take event: Event) -> Late? {
   claim @newest_time == max(old @newest_time, (old event).time)
 
   if event.time < @settled_time() {
+    @arrived = proof_only(@arrived + [event])
     return Late { event, newest_time: @newest_time, newest_line: @newest_line }
   }
 
@@ -54,6 +75,7 @@ pub fn Buffer.add(edit self, take event: Event) -> Late? {
     @newest_line = event.line
   }
 
+  @arrived = proof_only(@arrived + [event])
   @held.push(event, comes_before)
   none
 }

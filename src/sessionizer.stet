@@ -1,7 +1,7 @@
 // Takes events as they arrive, and gives out each session as soon as no later line could change it.
 import ./event { Event }
 import ./grouper { Grouper, copies_in }
-import ./reorder { Buffer, Late }
+import ./reorder { Buffer, Late, is_newest }
 import ./session { Ended }
 
 pub type Sessionizer { buffer: Buffer, grouper: Grouper }
@@ -11,6 +11,9 @@ pub type Sessionizer { buffer: Buffer, grouper: Grouper }
 
 // An event is late, or else it's accepted, and some sessions may end as the log moves on.
 pub type Outcome = late(Late) | accepted(List<Ended>)
+
+// Every event so far, in the order in which they arrived.
+pub spec fn Sessionizer.arrived(self) -> [Event] { @buffer.arrived }
 
 // How many times the event is in the sessionizer, still to be given out.
 pub spec fn Sessionizer.copies(self, event: Event) -> Int {
@@ -26,6 +29,7 @@ pub spec fn Outcome.copies(self, event: Event) -> Int {
 
 pub fn Sessionizer.new(idle_timeout: Duration, skew: Duration) -> Sessionizer {
   require idle_timeout >= 0s and skew >= 0s
+  claim result.arrived().size == 0
   claim every event: Event { result.copies(event) == 0 }
   claim result.grouper.idle_timeout == idle_timeout and result.buffer.skew == skew
 
@@ -74,6 +78,18 @@ pub fn Sessionizer.add(edit self, take event: Event) -> Outcome {
   claim (result is :late(_))
     == (old @buffer.newest_time.micros() - (old event).time.micros() > @buffer.skew.micros())
   claim @buffer.newest_time == max(old @buffer.newest_time, (old event).time)
+
+  // The same, in terms of the log alone.
+  claim @arrived() == (old self).arrived() + [old event]
+  claim (result is :late(_)) == any earlier in (old self).arrived() {
+    earlier.time.micros() - (old event).time.micros() > @buffer.skew.micros()
+  }
+
+  // A late event names the newest time before it, and the first line that had that time.
+  claim if result is :late(late) {
+    late.event == old event and is_newest((old self).arrived(), late.newest_time, late.newest_line)
+  }
+
   claim @buffer.skew == old @buffer.skew and @grouper.idle_timeout == old @grouper.idle_timeout
   claim if result is :accepted(ended) {
     every each in ended {
