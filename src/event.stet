@@ -7,3 +7,8 @@ pub data Event {
   is_end: Bool = false,    // Whether it meets the end condition.
   json: Text = "",         // The event as it was logged.
 }
+
+// The order in which events belong: by time, and by line if their times are the same.
+pub spec fn Event.precedes(self, other: Event) -> Bool {
+  if @time == other.time { @line < other.line } else { @time < other.time }
+}

@@ -10,6 +10,8 @@ pub type Grouper {
   pub readonly open: Map<Text, Session> = Map(),
   // The time of each open session's last event, and its user. The first is the next to time out.
   by_last_event: SortedMap<(Moment, Text), ()> = SortedMap.new(),
+  // Every event that has been put in a session, whether or not that's still open.
+  pub readonly placed: ProofOnly<List<Event>> = proof_only([]),
 }
   claim @idle_timeout >= 0s
   claim every user, session in @open {
@@ -19,6 +21,8 @@ pub type Grouper {
   claim every _, session in @open {
     not session.last().is_end and session.last().time <= @now and not session.is_idle_at(@now)
   }
+  claim every event in @placed { event.time <= @now }
+  claim every _, session in @open { @placed.has(session.last()) }
   claim @by_last_event.is_valid()
   claim every user, session in @open { @by_last_event.has((session.last().time, user)) }
   claim every entry in @by_last_event.entries() {
@@ -38,6 +42,7 @@ pub spec fn copies_in(ended: [Ended], event: Event) -> Int {
 pub fn Grouper.new(idle_timeout: Duration, now: Moment) -> Grouper {
   require idle_timeout >= 0s
   claim result.open.is_empty() and result.idle_timeout == idle_timeout and result.now == now
+  claim result.placed.size == 0
 
   Grouper { idle_timeout, now }
 }
@@ -97,6 +102,8 @@ pub fn Grouper.advance(edit self, time: Moment) -> List<Ended> {
 // first.
 pub fn Grouper.place(edit self, take event: Event) -> List<Ended> {
   proved require event.time == @now
+  proved require every earlier in @placed { earlier.precedes(event) }
+  claim @placed == old @placed + [old event]
   claim every other: Event {
     copies_in(result, other) + @copies(other)
       == (old self).copies(other) + [old event].count_of(other)
@@ -134,6 +141,7 @@ pub fn Grouper.place(edit self, take event: Event) -> List<Ended> {
     }
   }
 
+  @placed = proof_only(@placed + [session.last()])
   if session.last().is_end {
     ended.push(session.end(:end_condition))
   } else {

@@ -44,6 +44,8 @@ pub fn LogFormat.describe(self, problem: NotEvent) -> Text {
 const json_options = json.Options { allow_duplicates: true, max_depth: 201, keep_deeper_raw: true }
 
 pub fn LogFormat.read(self, line: Int, bytes: [u8]) -> Event {
+  claim if succeeds { result.line == line }
+
   document = json.parse_with(bytes, json_options) catch _ { fail NotEvent.not_json }
   root = document.root()
   if root.value() is not :object(_) { fail NotEvent.not_object }

@@ -49,6 +49,8 @@ type Run {
   late_count: Int = 0,
   furthest_behind: Late? = none,
 }
+  // So each event has a later line than those before it, which settles ties between their times.
+  claim every event in @sessionizer.arrived() { event.line <= @line_count }
 
 fn warn(message: Str) { io.print_error("sessionize: {message}") }
 

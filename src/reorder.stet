@@ -29,6 +29,8 @@ pub type Buffer {
   claim @skew >= 0s
   claim is_heap(@held.items(), comes_before)
   claim every event in @held.items() { event.time <= @newest_time }
+  claim every event in @held.items() { @arrived.has(event) }
+  claim every line: Int { @held.items().count(event => event.line == line) <= 1 }
   claim every event in @arrived { event.time <= @newest_time }
   claim @newest_time == earliest or is_newest(@arrived, @newest_time, @newest_line)
 
@@ -52,6 +54,7 @@ pub fn Buffer.settled_time(self) -> Moment { @newest_time - @skew }
 
 // Holds the event, or hands it back if it's late.
 pub fn Buffer.add(edit self, take event: Event) -> Late? {
+  proved require every earlier in @arrived { earlier.line < event.line }
   claim (result is not none) == (old @newest_time - (old event).time > @skew)
   claim @arrived == old @arrived + [old event]
   claim if result is some(late) {
@@ -87,7 +90,7 @@ pub fn Buffer.release(edit self, limit: Moment) -> Event? {
   }
 
   claim if result is some(event) {
-    every other in @held.items() { event.time <= other.time }
+    every other in @held.items() { event.precedes(other) }
   }
 
   claim if result is none { identical(self, old self) }
@@ -97,5 +100,10 @@ pub fn Buffer.release(edit self, limit: Moment) -> Event? {
 
   first = try @held.peek()
   if first.time > limit { return none }
-  @held.pop(comes_before)
+  released = try @held.pop(comes_before)
+
+  // No other event has its line, so the heap's order leaves no tie.
+  prove (old @held).items().count(event => event.line == released.line) <= 1
+  prove @held.items().count(event => event.line == released.line) == 0
+  released
 }

@@ -5,6 +5,7 @@ pub type Session { pub readonly idle_timeout: Duration, pub readonly events: Lis
   where events.size > 0
   claim every event in @events { event.user == @events[0].user }
   claim every i in 1..@events.size { @events[i - 1].time <= @events[i].time }
+  claim every i in 1..@events.size { @events[i - 1].precedes(@events[i]) }
   claim every i in 1..@events.size { @events[i].time - @events[i - 1].time <= @idle_timeout }
   // Only the last event may meet the end condition, and only the first the start condition.
   claim every i in 1..@events.size { not @events[i - 1].is_end and not @events[i].is_start }
@@ -37,7 +38,7 @@ pub fn Session.is_idle_at(self, time: Moment) -> Bool {
 
 pub fn Session.add(edit self, take event: Event) {
   proved require event.user == @first().user and not event.is_start and not @last().is_end
-  proved require event.time >= @last().time and not @is_idle_at(event.time)
+  proved require @last().precedes(event) and not @is_idle_at(event.time)
   claim @events == old @events + [old event]
 
   @events.push(event)

@@ -7,7 +7,8 @@ import ./session { Ended }
 pub type Sessionizer { buffer: Buffer, grouper: Grouper }
   // Whatever is settled has been grouped, and nothing that's held belongs before it.
   claim @grouper.now == @buffer.settled_time()
-  claim every event in @buffer.held.items() { event.time >= @grouper.now }
+  claim every event in @buffer.held.items() { event.time > @grouper.now }
+  claim every event in @grouper.placed { @buffer.arrived.has(event) }
 
 // An event is late, or else it's accepted, and some sessions may end as the log moves on.
 pub type Outcome = late(Late) | accepted(List<Ended>)
@@ -40,11 +41,20 @@ pub fn Sessionizer.new(idle_timeout: Duration, skew: Duration) -> Sessionizer {
   Sessionizer { grouper: Grouper(idle_timeout, buffer.settled_time()), buffer }
 }
 
+// What has been placed came from the log, and belongs before all that's still held.
+spec fn is_held_in_order(buffer: Buffer, grouper: Grouper) -> Bool {
+  every placed in grouper.placed {
+    buffer.arrived.has(placed) and every held in buffer.held.items() { placed.precedes(held) }
+  }
+}
+
 // Moves the held events up to `limit` into their sessions, and returns the sessions that end.
 fn group_until(edit buffer: Buffer, edit grouper: Grouper, limit: Moment) -> List<Ended> {
   proved require limit >= grouper.now
   proved require every event in buffer.held.items() { event.time >= grouper.now }
+  proved require is_held_in_order(buffer, grouper)
   claim grouper.now == limit
+  claim every event in grouper.placed { buffer.arrived.has(event) }
   claim every event in buffer.held.items() { event.time > limit }
   claim every event: Event {
     copies_in(result, event) + buffer.held.items().count_of(event) + grouper.copies(event)
@@ -59,6 +69,7 @@ fn group_until(edit buffer: Buffer, edit grouper: Grouper, limit: Moment) -> Lis
   while buffer.release(limit) is some(next) {
     // The buffer releases its earliest event, so the grouper never has to go back in time.
     invariant every event in buffer.held.items() { event.time >= grouper.now }
+    invariant is_held_in_order(buffer, grouper)
 
     ended.append(grouper.advance(next.time))
     ended.append(grouper.place(next))
@@ -69,6 +80,8 @@ fn group_until(edit buffer: Buffer, edit grouper: Grouper, limit: Moment) -> Lis
 }
 
 pub fn Sessionizer.add(edit self, take event: Event) -> Outcome {
+  proved require every earlier in @arrived() { earlier.line < event.line }
+
   // No event is lost or repeated.
   claim every other: Event {
     result.copies(other) + @copies(other) == (old self).copies(other) + [old event].count_of(other)
