@@ -2,6 +2,7 @@
 import sorted { SortedMap }
 import ./event { Event }
 import ./session { Ended, Session }
+import ./sitting { is_sitting, is_up_to_date }
 
 pub type Grouper {
   pub readonly idle_timeout: Duration,
@@ -22,7 +23,7 @@ pub type Grouper {
     not session.last().is_end and session.last().time <= @now and not session.is_idle_at(@now)
   }
   claim every event in @placed { event.time <= @now }
-  claim every _, session in @open { @placed.has(session.last()) }
+  claim every _, session in @open { is_up_to_date(@placed, session) }
   claim @by_last_event.is_valid()
   claim every user, session in @open { @by_last_event.has((session.last().time, user)) }
   claim every entry in @by_last_event.entries() {
@@ -53,7 +54,7 @@ fn Grouper.remove_idle(edit self, time: Moment) -> Session? {
     every _, session in @open { not session.is_idle_at(time) }
   }
 
-  claim if result is some(session) { session.is_idle_at(time) }
+  claim if result is some(session) { session.is_idle_at(time) and is_up_to_date(@placed, session) }
 
   (last_time, user) = (try @by_last_event.first()).key
   if time - last_time <= @idle_timeout { return none }
@@ -75,6 +76,7 @@ fn Grouper.remove(edit self, user: Str) -> Session? {
 pub fn Grouper.advance(edit self, time: Moment) -> List<Ended> {
   proved require time >= @now
   claim @now == time
+  claim every each in result { is_sitting(@placed, time, each) }
   claim every event: Event {
     copies_in(result, event) + @copies(event) == (old self).copies(event)
   }
@@ -104,6 +106,7 @@ pub fn Grouper.place(edit self, take event: Event) -> List<Ended> {
   proved require event.time == @now
   proved require every earlier in @placed { earlier.precedes(event) }
   claim @placed == old @placed + [old event]
+  claim every each in result { is_sitting(@placed, @now, each) }
   claim every other: Event {
     copies_in(result, other) + @copies(other)
       == (old self).copies(other) + [old event].count_of(other)
@@ -141,7 +144,23 @@ pub fn Grouper.place(edit self, take event: Event) -> List<Ended> {
     }
   }
 
-  @placed = proof_only(@placed + [session.last()])
+  prove is_up_to_date(@placed + [old event], session) by {
+    if (old event).is_start or not (old @open).has((old event).user) {
+      sitting.starts(@placed, old event, session)
+    } else {
+      sitting.goes_on(@placed, old event, (old @open)[(old event).user], session)
+    }
+  }
+
+  prove every _, other in @open { is_up_to_date(@placed + [old event], other) } by {
+    sitting.is_unaffected(@placed, old event, other)
+  }
+
+  prove every each in ended { is_sitting(@placed + [old event], @now, each) } by {
+    sitting.restarts(@placed, old event, each)
+  }
+
+  @placed = proof_only(@placed + [old event])
   if session.last().is_end {
     ended.push(session.end(:end_condition))
   } else {
@@ -156,6 +175,7 @@ pub fn Grouper.place(edit self, take event: Event) -> List<Ended> {
 // Ends the sessions that are still open, the quietest first.
 pub fn Grouper.finish(edit self) -> List<Ended> {
   claim @open.is_empty()
+  claim every each in result { is_sitting(@placed, @now, each) }
   claim every event: Event { copies_in(result, event) == (old self).copies(event) }
   claim every each in result {
     each.reason is :end_of_input

@@ -3,18 +3,38 @@ import ./event { Event }
 import ./grouper { Grouper, copies_in }
 import ./reorder { Buffer, Late, is_newest }
 import ./session { Ended }
+import ./sitting { is_cut_needlessly, is_sitting }
 
-pub type Sessionizer { buffer: Buffer, grouper: Grouper }
+pub type Sessionizer {
+  buffer: Buffer,
+  grouper: Grouper,
+  // The events so far that weren't late, and the sessions that have been given out.
+  pub readonly on_time: ProofOnly<List<Event>> = proof_only([]),
+  pub readonly given: ProofOnly<List<Ended>> = proof_only([]),
+}
   // Whatever is settled has been grouped, and nothing that's held belongs before it.
   claim @grouper.now == @buffer.settled_time()
   claim every event in @buffer.held.items() { event.time > @grouper.now }
   claim every event in @grouper.placed { @buffer.arrived.has(event) }
+  // Each event that wasn't late is held or placed, and a placed one is in exactly one session.
+  claim every event: Event {
+    @on_time.count_of(event) == placed_or_held(@buffer, @grouper, event)
+  }
+  claim every event: Event {
+    copies_in(@given, event) + @grouper.copies(event) == @grouper.placed.count_of(event)
+  }
+  // No line since has shown that a session was given out too soon, or with a false reason.
+  claim every each in @given {
+    is_sitting(@on_time, @grouper.now, each) and each.reason is not :end_of_input
+  }
 
 // An event is late, or else it's accepted, and some sessions may end as the log moves on.
 pub type Outcome = late(Late) | accepted(List<Ended>)
 
 // Every event so far, in the order in which they arrived.
 pub spec fn Sessionizer.arrived(self) -> [Event] { @buffer.arrived }
+
+pub spec fn Sessionizer.newest_time(self) -> Moment { @buffer.newest_time }
 
 // How many times the event is in the sessionizer, still to be given out.
 pub spec fn Sessionizer.copies(self, event: Event) -> Int {
@@ -30,7 +50,7 @@ pub spec fn Outcome.copies(self, event: Event) -> Int {
 
 pub fn Sessionizer.new(idle_timeout: Duration, skew: Duration) -> Sessionizer {
   require idle_timeout >= 0s and skew >= 0s
-  claim result.arrived().size == 0
+  claim result.arrived().size == 0 and result.on_time.size == 0 and result.given.size == 0
   claim every event: Event { result.copies(event) == 0 }
   claim result.grouper.idle_timeout == idle_timeout and result.buffer.skew == skew
 
@@ -48,6 +68,23 @@ spec fn is_held_in_order(buffer: Buffer, grouper: Grouper) -> Bool {
   }
 }
 
+// How many times the event has been placed or is held.
+spec fn placed_or_held(buffer: Buffer, grouper: Grouper, event: Event) -> Int {
+  grouper.placed.count_of(event) + buffer.held.items().count_of(event)
+}
+
+proof fn held_events_continue(on_time: [Event], buffer: Buffer, grouper: Grouper) {
+  require every event: Event {
+    on_time.count_of(event) == placed_or_held(buffer, grouper, event)
+  }
+
+  require every event in buffer.held.items() { event.time > grouper.now }
+  claim sitting.continues(on_time, grouper.placed, grouper.now)
+
+  prove every event in grouper.placed { on_time.count_of(event) > 0 }
+  prove every event in on_time { placed_or_held(buffer, grouper, event) > 0 }
+}
+
 // Moves the held events up to `limit` into their sessions, and returns the sessions that end.
 fn group_until(edit buffer: Buffer, edit grouper: Grouper, limit: Moment) -> List<Ended> {
   proved require limit >= grouper.now
@@ -55,6 +92,11 @@ fn group_until(edit buffer: Buffer, edit grouper: Grouper, limit: Moment) -> Lis
   proved require is_held_in_order(buffer, grouper)
   claim grouper.now == limit
   claim every event in grouper.placed { buffer.arrived.has(event) }
+  claim every event: Event {
+    placed_or_held(buffer, grouper, event) == placed_or_held(old buffer, old grouper, event)
+  }
+
+  claim every each in result { is_sitting(grouper.placed, limit, each) }
   claim every event in buffer.held.items() { event.time > limit }
   claim every event: Event {
     copies_in(result, event) + buffer.held.items().count_of(event) + grouper.copies(event)
@@ -70,11 +112,22 @@ fn group_until(edit buffer: Buffer, edit grouper: Grouper, limit: Moment) -> Lis
     // The buffer releases its earliest event, so the grouper never has to go back in time.
     invariant every event in buffer.held.items() { event.time >= grouper.now }
     invariant is_held_in_order(buffer, grouper)
+    invariant every each in ended { is_sitting(grouper.placed, grouper.now, each) }
+    invariant every event: Event {
+      placed_or_held(buffer, grouper, event) == placed_or_held(old buffer, old grouper, event)
+    }
 
+    invariant every each in ended {
+      each.session.idle_timeout == grouper.idle_timeout and each.reason is not :end_of_input
+    }
+
+    proof sitting.all_stay(grouper.placed, grouper.placed, grouper.now, next.time, ended)
     ended.append(grouper.advance(next.time))
+    proof sitting.all_stay(grouper.placed, grouper.placed + [next], next.time, next.time, ended)
     ended.append(grouper.place(next))
   }
 
+  proof sitting.all_stay(grouper.placed, grouper.placed, grouper.now, limit, ended)
   ended.append(grouper.advance(limit))
   ended
 }
@@ -110,9 +163,24 @@ pub fn Sessionizer.add(edit self, take event: Event) -> Outcome {
     }
   }
 
+  // Every session so far is a whole sitting of the events that weren't late, with a true reason.
+  claim match result {
+    :late(_) => @on_time == old @on_time and @given == old @given
+    :accepted(ended) => @on_time == old @on_time + [old event] and @given == old @given + ended
+  }
+
+  claim every each in @given { is_sitting(@on_time, @newest_time(), each) }
+
   if @buffer.add(event) is some(late) { return :late(late) }
   limit = @buffer.settled_time()
-  :accepted(group_until(edit @buffer, edit @grouper, limit))
+  @on_time = proof_only(@on_time + [old event])
+  proof sitting.all_stay(old @on_time, @on_time, @grouper.now, limit, @given)
+  ended = group_until(edit @buffer, edit @grouper, limit)
+  proof held_events_continue(@on_time, @buffer, @grouper)
+  proof sitting.all_stay(@grouper.placed, @on_time, limit, limit, ended)
+  @given = proof_only(@given + ended)
+  proof sitting.all_stay(@on_time, @on_time, limit, @buffer.newest_time, @given)
+  :accepted(ended)
 }
 
 // Call this at the end of the input. It returns every session that hasn't been given out.
@@ -120,9 +188,28 @@ pub fn Sessionizer.finish(take self) -> List<Ended> {
   claim every event: Event { copies_in(result, event) == (old self).copies(event) }
   claim every each in result { each.session.idle_timeout == old @grouper.idle_timeout }
 
+  // The run's sessions, whenever they were given out, are the sittings of the whole log.
+  claim every event: Event {
+    copies_in(old @given + result, event) == (old @on_time).count_of(event)
+  }
+
+  claim every each in old @given + result {
+    is_sitting(old @on_time, (old self).newest_time(), each)
+  }
+
+  claim every each in old @given + result { not is_cut_needlessly(old @on_time, each.session) } by {
+    sitting.has_cause(old @on_time, (old self).newest_time(), each)
+  }
+
+  spec on_time = @on_time
+  proof sitting.all_stay(on_time, on_time, @grouper.now, @buffer.newest_time, @given)
   var buffer = take @buffer, grouper = take @grouper
   limit = buffer.newest_time
   var ended = group_until(edit buffer, edit grouper, limit)
   ended.append(grouper.finish())
+  prove every each in ended { is_sitting(on_time, limit, each) } by {
+    sitting.order_is_ignored(grouper.placed, on_time, limit, each)
+  }
+
   ended
 }
