@@ -55,6 +55,13 @@ type Run {
 fn warn(message: Str) { io.print_error("sessionize: {message}") }
 
 fn print_sessions(sessions: [Ended]) {
+  // Each session's record is written once, in order, and no failure is hidden.
+  claim if succeeds { io.write_stdout never failed }
+  claim if succeeds { io.write_stdout.calls.size == sessions.size }
+  claim before io.write_stdout(text) {
+    sessions.get(io.write_stdout.calls.size) is some(ended) and text == records.session_line(ended)
+  }
+
   for ended in sessions {
     io.write_stdout(records.session_line(ended)) catch e {
       if e.reason is :closed { fail Failure.output_closed }
@@ -66,6 +73,12 @@ fn print_sessions(sessions: [Ended]) {
 fn late_report_failure(e: io.Error) -> Failure { :write_failed("can't write the late report: {e}") }
 
 fn Run.add_late(edit self, take late: Late) {
+  claim if succeeds {
+    any io.File.add(_, text) returned _ { text == records.late_line(old late) }
+  }
+
+  claim io.File.add.calls.size <= 1
+
   @late_report.add(records.late_line(late)) catch e { fail late_report_failure(e) }
   @late_count += 1
   if @furthest_behind is some(worst) and worst.behind() >= late.behind() { return }
@@ -73,6 +86,19 @@ fn Run.add_late(edit self, take late: Late) {
 }
 
 fn Run.add_line(edit self, line: [u8]) {
+  // Unless the line is blank, it's read under its own number.
+  claim @line_count == old @line_count + 1
+  claim line.trim().is_empty() or LogFormat.read called
+  claim before LogFormat.read(_, number, bytes) { number == old @line_count + 1 and bytes == line }
+
+  // Its event goes to the sessionizer once, and whatever comes out is written once.
+  claim after LogFormat.read(_, _, _) returned event { Sessionizer.add(_, event) called }
+  claim after Sessionizer.add(_, _) returned :accepted(ended) { print_sessions(ended) called }
+  claim after Sessionizer.add(_, _) returned :late(late) { Run.add_late(_, late) called }
+  claim Sessionizer.add.calls.size <= 1
+  claim print_sessions.calls.size + Run.add_late.calls.size <= 1
+  claim if succeeds { print_sessions never failed and Run.add_late never failed }
+
   @line_count += 1
   if line.trim().is_empty() { return }
   event = @format.read(@line_count, line) catch problem {
@@ -88,6 +114,15 @@ fn Run.add_line(edit self, line: [u8]) {
 
 // Reads until the log ends or the task is canceled, and returns the error that stopped it, if any.
 fn Run.add_lines(edit self, edit log: io.Reader) -> io.Error? {
+  // Each line is added once, before the next is read.
+  claim after io.Reader.read_line(_) returned some(_) { Run.add_line called }
+  claim before io.Reader.read_line(_) { io.Reader.read_line.calls.size == Run.add_line.calls.size }
+  claim before Run.add_line(_, line) {
+    Run.add_line.calls.size < io.Reader.read_line.calls.size
+      and last io.Reader.read_line returned some(read)
+      and read == line
+  }
+
   while not tasks.is_canceled() {
     line = (log.read_line() catch e { return e }) else break
 
@@ -99,6 +134,10 @@ fn Run.add_lines(edit self, edit log: io.Reader) -> io.Error? {
 }
 
 fn Run.finish(take self) {
+  claim if succeeds { Sessionizer.finish called and print_sessions never failed }
+  claim after Sessionizer.finish(_) returned ended { print_sessions(ended) called }
+  claim print_sessions.calls.size <= 1
+
   Run { sessionizer, late_report, late_count, furthest_behind, .. } = take self
   print_sessions(sessionizer.finish())
   late_report.close() catch e { fail late_report_failure(e) }
@@ -137,6 +176,18 @@ fn open_log(path: Path?, late_path: Path) -> io.Reader {
 
 // Returns 1 if any line was skipped, and otherwise 0.
 fn sessionize(options: Options) -> u8 {
+  // The sessions that are still open are written before the tool ends, even by a signal.
+  claim if succeeds { Run.finish returned _ }
+  claim before Signals.exit_with_signal(_) { Run.finish returned _ }
+
+  claim before Sessionizer.new(idle_timeout, skew) {
+    idle_timeout == options.idle and skew == options.skew
+  }
+
+  // No file is changed but the late report, and not until it's known not to be the log.
+  claim before file_changes.create(path) { open_log(options.log?.path(), path) returned _ }
+  claim never uses files except [files.read, file_changes.create, io.File.add, io.File.close]
+
   format = LogFormat {
     user_field: options.user_field,
     time_field: options.time_field,

@@ -27,7 +27,12 @@ pub fn Session.new(take first: Event, idle_timeout: Duration) -> Session {
 
 pub fn Session.first(self) -> read Event { @events[0] }
 pub fn Session.last(self) -> read Event { @events[@events.size - 1] }
-pub fn Session.duration(self) -> Duration { @last().time - @first().time }
+
+pub fn Session.duration(self) -> Duration {
+  claim result.micros() == @events[@events.size - 1].time.micros() - @events[0].time.micros()
+
+  @last().time - @first().time
+}
 
 // A gap of exactly the timeout doesn't exceed it, so the session may still go on then.
 pub fn Session.is_idle_at(self, time: Moment) -> Bool {
