@@ -121,19 +121,41 @@ fn steps_named(filter: Filter) -> Set<List<Text>> {
 
 // ## A plain model
 // It has its own events and its own syntax tree, and gives the real code only their text. There are
-// few names and values, so that a condition's fields are often in the event.
+// few names, so that a condition's fields are often in the event.
 
 table Key | text: Str | written: Str {
   word    | "a"       | "a"
   quoted  | "a.a"     | "`a.a`"
 }
 
-table Scalar | json: Str | kind: Str {
-  flag       | "true"    | "flag"
-  low        | "1"       | "number"
-  high       | "1.5"     | "number"
-  short      | `"x"`     | "text"
-  long       | `"x.y"`   | "text"
+// What a comparison sees of a value. A list or an object is its JSON text.
+type Comparable = flag(Bool) | tenths(Int) | text(Text)
+
+table Scalar | json: Str {
+  no         | "false"
+  yes        | "true"
+  negative   | "-2"
+  low        | "1"
+  fraction   | "1.5"
+  nine       | "9"
+  ten        | "10"
+  ten_again  | "1.0e1"
+  digits     | `"10"`
+  short      | `"x"`
+  long       | `"x.y"`
+}
+
+fn Scalar.comparable(self) -> Comparable {
+  match self {
+    :no => :flag(false)
+    :yes => :flag(true)
+    :negative => :tenths(-20)
+    :low => :tenths(10)
+    :fraction => :tenths(15)
+    :nine => :tenths(90)
+    :ten | :ten_again => :tenths(100)
+    else => :text(@json.trim_chars("\""))
+  }
 }
 
 type Data = null | scalar(Scalar) | list(List<Data>) | object(Object)
@@ -151,16 +173,25 @@ table Operator | plain: Str    | negated: Str {
   like         | "like"        | "not like"
 }
 
+table Inequality | sign: Str {
+  less           | "<"
+  at_most        | "<="
+  greater        | ">"
+  at_least       | ">="
+}
+
 // These are the comparisons that have a negated form.
-type Check = compare(Side, Operator, Side) | one_of(Field, List<Scalar>) | is_null(Field)
+type Check = compare(Side, Operator, Side) | one_of(Side, List<Scalar>) | is_null(Side)
 
 type Rule =
   | plain(Check)
   | negated(Check)
-  | less(Side, Side)
+  | unequal(Side, Inequality, Side)
+  | alone(Field)
   | any(Field, Rule)
   | opposite(Rule)
   | both(Rule, Rule)
+  | either(Rule, Rule)
 
 fn Object.json(self) -> Text {
   "\{" + @members.map(((key, value)) => "\"{key.text}\":{value.json()}").join(",") + "}"
@@ -192,11 +223,11 @@ fn Check.written(self, scope_count: Int, is_negated: Bool) -> Text {
       sign = if is_negated { operator.negated } else { operator.plain }
       "{left.written(scope_count)} {sign} {right.written(scope_count)}"
     }
-    :one_of(field, scalars) => {
+    :one_of(side, scalars) => {
       sign = if is_negated { "not in" } else { "in" }
-      "{field.written(scope_count)} {sign} ({scalars.map(scalar => scalar.json).join(",")})"
+      "{side.written(scope_count)} {sign} ({scalars.map(scalar => scalar.json).join(",")})"
     }
-    :is_null(field) => "{field.written(scope_count)} {if is_negated { "!=" } else { "=" }} null"
+    :is_null(side) => "{side.written(scope_count)} {if is_negated { "!=" } else { "=" }} null"
   }
 }
 
@@ -204,11 +235,20 @@ fn Rule.written(self, scope_count: Int) -> Text {
   match self {
     :plain(check) => check.written(scope_count, false)
     :negated(check) => check.written(scope_count, true)
-    :less(left, right) => "{left.written(scope_count)} < {right.written(scope_count)}"
+    :unequal(left, inequality, right) =>
+      "{left.written(scope_count)} {inequality.sign} {right.written(scope_count)}"
+    :alone(field) => field.written(scope_count)
     :any(field, inner) => "{field.written(scope_count)}.any({inner.written(scope_count + 1)})"
-    :opposite(inner) => "not {inner.written(scope_count)}"
-    :both(first, second) => "({first.written(scope_count)} and {second.written(scope_count)})"
+    :opposite(inner) => "not {inner.grouped(scope_count, inner is :both(_, _) | :either(_, _))}"
+    :both(first, second) =>
+      [first, second].map(part => part.grouped(scope_count, part is :either(_, _))).join(" and ")
+    :either(first, second) => "{first.written(scope_count)} or {second.written(scope_count)}"
   }
+}
+
+// Only the parentheses that are needed are written, so that precedence is tested too.
+fn Rule.grouped(self, scope_count: Int, needs_parentheses: Bool) -> Text {
+  if needs_parentheses { "({@written(scope_count)})" } else { @written(scope_count) }
 }
 
 fn Data.objects(self) -> List<Object> {
@@ -231,9 +271,6 @@ fn Field.values(self, scopes: [Object]) -> List<Data> {
   values.filter(value => value is not :null)
 }
 
-// What a comparison sees of a value. A list or an object is its JSON text.
-data Comparable { kind: Str, text: Text }
-
 fn Side.values(self, scopes: [Object]) -> List<Comparable> {
   values: List<Data> = match self {
     :field(field) => field.values(scopes)
@@ -241,33 +278,54 @@ fn Side.values(self, scopes: [Object]) -> List<Comparable> {
   }
 
   values.map(value => match value {
-    :scalar(scalar) => Comparable { kind: scalar.kind, text: scalar.json.trim_chars("\"") }
-    else => Comparable { kind: "text", text: value.json() }
+    :scalar(scalar) => scalar.comparable()
+    else => Comparable.text(value.json())
   })
 }
 
-fn any_pair(left: Side, right: Side, scopes: [Object], holds: fn(Str, Str, Str) -> Bool) -> Bool {
-  left.values(scopes).any(a => {
-    right.values(scopes).any(b => a.kind == b.kind and holds(a.kind, a.text, b.text))
-  })
+fn any_pair(
+  left: Side,
+  right: Side,
+  scopes: [Object],
+  holds: fn(Comparable, Comparable) -> Bool,
+) -> Bool {
+  left.values(scopes).any(a => right.values(scopes).any(b => holds(a, b)))
+}
+
+fn is_less(first: Comparable, second: Comparable) -> Bool {
+  match (first, second) {
+    (:flag(a), :flag(b)) => b and not a
+    (:tenths(a), :tenths(b)) => a < b
+    (:text(a), :text(b)) => a < b
+    else => false
+  }
+}
+
+fn Inequality.holds(self, a: Comparable, b: Comparable) -> Bool {
+  match self {
+    :less => is_less(a, b)
+    :at_most => is_less(a, b) or a == b
+    :greater => is_less(b, a)
+    :at_least => is_less(b, a) or a == b
+  }
+}
+
+fn Operator.holds(self, first: Comparable, second: Comparable) -> Bool {
+  match (self, first, second) {
+    (:equal, _, _) => first == second
+    (:contains, :text(a), :text(b)) => a.contains(b)
+    (:starts_with, :text(a), :text(b)) => a.starts_with(b)
+    (:like, :text(a), :text(b)) => a == b  // No value has a wildcard.
+    else => false
+  }
 }
 
 fn Check.holds(self, scopes: [Object]) -> Bool {
   match self {
-    :compare(left, operator, right) => any_pair(
-      left,
-      right,
-      scopes,
-      (kind, a, b) => match operator {
-        :equal => a == b
-        :contains => kind == "text" and a.contains(b)
-        :starts_with => kind == "text" and a.starts_with(b)
-        :like => kind == "text" and a == b  // No value has a wildcard.
-      },
-    )
-    :one_of(field, scalars) =>
-      scalars.any(scalar => Check.compare(:field(field), :equal, :scalar(scalar)).holds(scopes))
-    :is_null(field) => field.values(scopes).is_empty()
+    :compare(left, operator, right) => any_pair(left, right, scopes, (a, b) => operator.holds(a, b))
+    :one_of(side, scalars) =>
+      scalars.any(scalar => Check.compare(side, :equal, :scalar(scalar)).holds(scopes))
+    :is_null(side) => side.values(scopes).is_empty()
   }
 }
 
@@ -275,62 +333,94 @@ fn Rule.holds(self, scopes: [Object]) -> Bool {
   match self {
     :plain(check) => check.holds(scopes)
     :negated(check) => not check.holds(scopes)
-    // The two numbers are in the same order as their texts.
-    :less(left, right) => any_pair(left, right, scopes, (_, a, b) => a < b)
+    :unequal(left, inequality, right) =>
+      any_pair(left, right, scopes, (a, b) => inequality.holds(a, b))
+    :alone(field) => field.values(scopes).any(value => value is :scalar(:yes))
     :any(field, inner) => field.values(scopes)
       .flat_map(value => value.objects())
       .any(object => inner.holds(scopes + [object]))
     :opposite(inner) => not inner.holds(scopes)
     :both(first, second) => first.holds(scopes) and second.holds(scopes)
+    :either(first, second) => first.holds(scopes) or second.holds(scopes)
   }
 }
 
 // Generated Objects are too sparse for a field to go through a list of several, so these are drawn
 // by hand.
-fn draw_object(edit rng: random.Rng, depth: Int) -> Object {
+fn draw_object(edit rng: random.Rng, scalars: [Scalar], depth: Int) -> Object {
   var members = List<(Key, Data)>()
   for key in Key.all {
-    if rng.below(5) > 0 { members.push((key, draw_data(edit rng, depth))) }
+    if rng.below(5) > 0 { members.push((key, draw_data(edit rng, scalars, depth))) }
   }
 
   Object { members }
 }
 
-fn draw_data(edit rng: random.Rng, depth: Int) -> Data {
+fn draw_data(edit rng: random.Rng, scalars: [Scalar], depth: Int) -> Data {
   match rng.below(if depth > 0 { 10 } else { 4 }) {
     0 => :null
-    1..=3 => :scalar(Scalar.all[rng.below(Scalar.all.size)])
-    4..=5 => :object(draw_object(edit rng, depth - 1))
+    1..=3 => :scalar(scalars[rng.below(scalars.size)])
+    4..=5 => :object(draw_object(edit rng, scalars, depth - 1))
     else => :list(List.filled_by(rng.below(4), _ => {
       if rng.below(4) > 0 {
-        Data.object(draw_object(edit rng, depth - 1))
+        Data.object(draw_object(edit rng, scalars, depth - 1))
       } else {
-        draw_data(edit rng, depth - 1)
+        draw_data(edit rng, scalars, depth - 1)
       }
     }))
   }
 }
 
-fn draw_events(seed: u64) -> List<Object> {
-  var rng = random.new(seed)
-  List.filled_by(12, index => draw_object(edit rng, index % 4))
+// Each event has a few values, among them the condition's own, so that comparisons are often true.
+fn draw_events(edit rng: random.Rng, written: Str) -> List<Object> {
+  named = Scalar.all.filter(scalar => written.contains(scalar.json))
+  List.filled_by(12, index => {
+    others = List.filled_by(3, _ => Scalar.all[rng.below(Scalar.all.size)])
+    draw_object(edit rng, named + others, index % 4)
+  })
+}
+
+fn expect_as_modeled(rule: Rule, event: Object) {
+  written = rule.written(1)
+  logged = event.json()
+  expect (written, logged, meets(logged, written)) == (written, logged, rule.holds([event]))
 }
 
 test "a condition agrees with the model" (rules: List<Rule>, seed: u64) {
-  for event in draw_events(seed) {
-    logged = event.json()
-    for rule in rules {
-      written = rule.written(1)
-      expect (written, logged, meets(logged, written)) == (written, logged, rule.holds([event]))
-    }
+  var rng = random.new(seed)
+  for rule in rules {
+    for event in draw_events(edit rng, rule.written(1)) { expect_as_modeled(rule, event) }
   }
 }
 
 test "a negated comparison is the opposite of the plain one" (checks: List<Check>, seed: u64) {
-  for event in draw_events(seed) {
-    logged = event.json()
-    for check in checks {
+  var rng = random.new(seed)
+  for check in checks {
+    for event in draw_events(edit rng, check.written(1, false)) {
+      logged = event.json()
       expect meets(logged, check.written(1, true)) == meets(logged, "not {check.written(1, false)}")
+    }
+  }
+}
+
+fn every_comparison(left: Side, right: Side) -> List<Rule> {
+  checks = Operator.all.map(operator => Check.compare(left, operator, right))
+  checks.flat_map(check => [Rule.plain(check), :negated(check)])
+    + Inequality.all.map(inequality => Rule.unequal(left, inequality, right))
+}
+
+fn field_side(key: Key) -> Side { :field(Field { carets: 0, parents: [], last: key }) }
+
+// A drawn condition seldom meets the one pair of values that shows a slip in an operator.
+test "every comparison of two values agrees with the model, whether they're logged or written" {
+  for a in Scalar.all {
+    for b in Scalar.all {
+      event = Object { members: [(:word, :scalar(a)), (:quoted, :scalar(b))] }
+      for left in [field_side(:word), :scalar(a)] {
+        for right in [field_side(:quoted), :scalar(b)] {
+          for rule in every_comparison(left, right) { expect_as_modeled(rule, event) }
+        }
+      }
     }
   }
 }
