@@ -15,6 +15,17 @@ test "texts, numbers and flags" {
   expect meets(event, "true") and not meets(event, "false")
 }
 
+test "only like has wildcards, and only ASCII letters match in either case" {
+  event = `{"path":"/App/é/100%"}`
+  expect meets(event, `path like "/app/_/%" and path contains "APP/é" and path starts_with "/aPP"`)
+  expect not meets(event, `path like "/app" or path like "/app/__/%" or path contains "É"`)
+  expect not meets(event, `path contains "_" or path starts_with "%" or path = "/App%"`)
+}
+
+test "a field's name is matched in its own case" {
+  expect meets(`{"Level":1,"a":{"B":1}}`, "Level = 1 and level = null and a.B = 1 and a.b = null")
+}
+
 test "long numbers aren't rounded" {
   expect meets(`{"id":18446744073709551615}`, "id > 18446744073709551614")
 }
@@ -131,18 +142,31 @@ table Key | text: Str | written: Str {
 // What a comparison sees of a value. A list or an object is its JSON text.
 type Comparable = flag(Bool) | tenths(Int) | text(Text)
 
-table Scalar | json: Str {
-  no         | "false"
-  yes        | "true"
-  negative   | "-2"
-  low        | "1"
-  fraction   | "1.5"
-  nine       | "9"
-  ten        | "10"
-  ten_again  | "1.0e1"
-  digits     | `"10"`
-  short      | `"x"`
-  long       | `"x.y"`
+table Scalar     | json: Str {
+  no             | "false"
+  yes            | "true"
+  negative       | "-2"
+  low            | "1"
+  fraction       | "1.5"
+  nine           | "9"
+  ten            | "10"
+  ten_again      | "1.0e1"
+  digits         | `"10"`
+  short          | `"x"`
+  long           | `"x.y"`
+  capital        | `"X"`
+  capitals       | `"X.Y"`
+  other          | `"y"`
+  empty          | `""`
+  accent         | `"é"`
+  capital_accent | `"É"`
+  any_run        | `"%"`
+  any_one        | `"_"`
+  prefix         | `"X%"`
+  suffix         | `"%y"`
+  gap            | `"x_Y"`
+  inside         | `"%_.%"`
+  backslash      | `"x\\%"`
 }
 
 fn Scalar.comparable(self) -> Comparable {
@@ -154,7 +178,7 @@ fn Scalar.comparable(self) -> Comparable {
     :fraction => :tenths(15)
     :nine => :tenths(90)
     :ten | :ten_again => :tenths(100)
-    else => :text(@json.trim_chars("\""))
+    else => :text(@json.trim_chars("\"").replace(`\\`, `\`))
   }
 }
 
@@ -310,12 +334,26 @@ fn Inequality.holds(self, a: Comparable, b: Comparable) -> Bool {
   }
 }
 
+fn is_like(text: [Char], pattern: [Char]) -> Bool {
+  first = pattern.first() else return text.is_empty()
+  if text.is_empty() { return pattern.all(c => c == '%') }
+  if first != '%' {
+    return (first == '_' or first == text[0]) and is_like(text[1..], pattern[1..])
+  }
+
+  for skipped in 0..=text.size {
+    if is_like(text[skipped..], pattern[1..]) { return true }
+  }
+
+  false
+}
+
 fn Operator.holds(self, first: Comparable, second: Comparable) -> Bool {
   match (self, first, second) {
     (:equal, _, _) => first == second
-    (:contains, :text(a), :text(b)) => a.contains(b)
-    (:starts_with, :text(a), :text(b)) => a.starts_with(b)
-    (:like, :text(a), :text(b)) => a == b  // No value has a wildcard.
+    (:contains, :text(a), :text(b)) => a.lower_ascii().contains(b.lower_ascii())
+    (:starts_with, :text(a), :text(b)) => a.lower_ascii().starts_with(b.lower_ascii())
+    (:like, :text(a), :text(b)) => is_like(a.lower_ascii().char_list(), b.lower_ascii().char_list())
     else => false
   }
 }
