@@ -58,6 +58,7 @@ fn is_time(operand: Operand) -> Bool { operand is :value(:time(_) | :date(_)) }
 
 fn any_value(operand: Operand, scopes: [Node], reads_times: Bool, test: fn(Value) -> Bool) -> Bool {
   match operand {
+    :value(:text(text)) => test(text_value(text, reads_times))
     :value(value) => test(value)
     :field(name) =>
       any_node(name, scopes, node => value_of(node, reads_times) is some(value) and test(value))
@@ -89,12 +90,16 @@ fn value_of(node: Node, reads_times: Bool) -> Value? {
     :missing | :null => :null
     :bool(bool) => :bool(bool)
     :number(digits) => number_value(digits)
-    :text(text) if reads_times and time.parse(text) is some(moment) => :time(moment)
-    :text(text) if reads_times and time.Date.parse(text) is some(date) => :date(date)
-    :text(text) => :text(text)
+    :text(text) => text_value(text, reads_times)
     // As text, these aren't null, and `contains` can search them.
     :list(_) | :object(_) | :raw => :text(node.json())
   }
+}
+
+fn text_value(text: Str, reads_times: Bool) -> Value {
+  if reads_times and time.parse(text) is some(moment) { return :time(moment) }
+  if reads_times and time.Date.parse(text) is some(date) { return :date(date) }
+  :text(text)
 }
 
 fn number_value(digits: Str) -> Value? {

@@ -59,6 +59,7 @@ test "a text is read as a time only when it's compared with one" {
   expect meets(event, "at = 2027-01-07T09:00:00Z and at > 2027-01-07 and day in (2027-01-07)")
   expect meets(event, `at starts_with "2027-01-07T10" and day = "2027-01-07"`)
   expect meets(event, `day in (2020-01-01, "2027-01-07")`)
+  expect meets(event, `"2027-01-07" = 2027-01-07 and "2027-01-07T09:00:00Z" > 2027-01-07`)
 }
 
 test "a condition that can't be tested is refused" {
@@ -140,7 +141,7 @@ table Key | text: Str | written: Str {
 }
 
 // What a comparison sees of a value. A list or an object is its JSON text.
-type Comparable = flag(Bool) | tenths(Int) | text(Text)
+type Comparable = flag(Bool) | tenths(Int) | text(Text) | micros(Int)
 
 table Scalar     | json: Str {
   no             | "false"
@@ -167,6 +168,10 @@ table Scalar     | json: Str {
   gap            | `"x_Y"`
   inside         | `"%_.%"`
   backslash      | `"x\\%"`
+  day            | `"2027-01-07"`
+  midnight       | `"2027-01-07T01:00:00+01:00"`
+  eve            | `"2027-01-07T00:30:00+01:00"`
+  no_such_day    | `"2027-02-30"`
 }
 
 fn Scalar.comparable(self) -> Comparable {
@@ -182,13 +187,34 @@ fn Scalar.comparable(self) -> Comparable {
   }
 }
 
+// A date or a time, which only a condition can have. It's counted from the start of 2027-01-07.
+table When   | written: Str                  | micros: Int {
+  day        | "2027-01-07"                  | 0
+  next_day   | "2027-01-08"                  | 86_400_000_000
+  midnight   | "2027-01-06T19:00:00-05:00"   | 0
+  eve        | "2027-01-06T23:30:00Z"        | -1_800_000_000
+  just_after | "2027-01-07T00:00:00.000001Z" | 1
+}
+
+// The texts that are dates or times. As a text, the eve comes after the day.
+fn Scalar.when(self) -> When? {
+  match self {
+    :day => :day
+    :midnight => :midnight
+    :eve => :eve
+    else => none
+  }
+}
+
+type Literal = scalar(Scalar) | when(When)
+
 type Data = null | scalar(Scalar) | list(List<Data>) | object(Object)
 data Object { members: List<(Key, Data)> }
 
 // `carets` is taken modulo the number of scopes, so that it never steps out of the event.
 data Field { carets: u8, parents: Parents, last: Key }
 type Parents = List<Key> where it.size <= 3
-type Side = field(Field) | scalar(Scalar)
+type Side = field(Field) | literal(Literal)
 
 table Operator | plain: Str    | negated: Str {
   equal        | "="           | "!="
@@ -205,7 +231,7 @@ table Inequality | sign: Str {
 }
 
 // These are the comparisons that have a negated form.
-type Check = compare(Side, Operator, Side) | one_of(Side, List<Scalar>) | is_null(Side)
+type Check = compare(Side, Operator, Side) | one_of(Side, List<Literal>) | is_null(Side)
 
 type Rule =
   | plain(Check)
@@ -234,10 +260,17 @@ fn Field.written(self, scope_count: Int) -> Text {
   "^".repeat(Int(@carets) % scope_count) + (@parents + [@last]).map(key => key.written).join(".")
 }
 
+fn Literal.written(self) -> Text {
+  match self {
+    :scalar(scalar) => scalar.json
+    :when(when) => when.written
+  }
+}
+
 fn Side.written(self, scope_count: Int) -> Text {
   match self {
     :field(field) => field.written(scope_count)
-    :scalar(scalar) => scalar.json
+    :literal(literal) => literal.written()
   }
 }
 
@@ -247,9 +280,9 @@ fn Check.written(self, scope_count: Int, is_negated: Bool) -> Text {
       sign = if is_negated { operator.negated } else { operator.plain }
       "{left.written(scope_count)} {sign} {right.written(scope_count)}"
     }
-    :one_of(side, scalars) => {
+    :one_of(side, literals) => {
       sign = if is_negated { "not in" } else { "in" }
-      "{side.written(scope_count)} {sign} ({scalars.map(scalar => scalar.json).join(",")})"
+      "{side.written(scope_count)} {sign} ({literals.map(each => each.written()).join(",")})"
     }
     :is_null(side) => "{side.written(scope_count)} {if is_negated { "!=" } else { "=" }} null"
   }
@@ -295,13 +328,16 @@ fn Field.values(self, scopes: [Object]) -> List<Data> {
   values.filter(value => value is not :null)
 }
 
-fn Side.values(self, scopes: [Object]) -> List<Comparable> {
+fn Side.values(self, scopes: [Object], other: Side) -> List<Comparable> {
   values: List<Data> = match self {
     :field(field) => field.values(scopes)
-    :scalar(scalar) => [:scalar(scalar)]
+    :literal(:scalar(scalar)) => [:scalar(scalar)]
+    :literal(:when(when)) => return [:micros(when.micros)]
   }
 
   values.map(value => match value {
+    :scalar(scalar) if other is :literal(:when(_)) and scalar.when() is some(when) =>
+      Comparable.micros(when.micros)
     :scalar(scalar) => scalar.comparable()
     else => Comparable.text(value.json())
   })
@@ -313,13 +349,13 @@ fn any_pair(
   scopes: [Object],
   holds: fn(Comparable, Comparable) -> Bool,
 ) -> Bool {
-  left.values(scopes).any(a => right.values(scopes).any(b => holds(a, b)))
+  left.values(scopes, right).any(a => right.values(scopes, left).any(b => holds(a, b)))
 }
 
 fn is_less(first: Comparable, second: Comparable) -> Bool {
   match (first, second) {
     (:flag(a), :flag(b)) => b and not a
-    (:tenths(a), :tenths(b)) => a < b
+    (:tenths(a), :tenths(b)) | (:micros(a), :micros(b)) => a < b
     (:text(a), :text(b)) => a < b
     else => false
   }
@@ -361,9 +397,9 @@ fn Operator.holds(self, first: Comparable, second: Comparable) -> Bool {
 fn Check.holds(self, scopes: [Object]) -> Bool {
   match self {
     :compare(left, operator, right) => any_pair(left, right, scopes, (a, b) => operator.holds(a, b))
-    :one_of(side, scalars) =>
-      scalars.any(scalar => Check.compare(side, :equal, :scalar(scalar)).holds(scopes))
-    :is_null(side) => side.values(scopes).is_empty()
+    :one_of(side, literals) =>
+      literals.any(literal => Check.compare(side, :equal, :literal(literal)).holds(scopes))
+    :is_null(side) => side is :field(field) and field.values(scopes).is_empty()
   }
 }
 
@@ -411,7 +447,10 @@ fn draw_data(edit rng: random.Rng, scalars: [Scalar], depth: Int) -> Data {
 
 // Each event has a few values, among them the condition's own, so that comparisons are often true.
 fn draw_events(edit rng: random.Rng, written: Str) -> List<Object> {
-  named = Scalar.all.filter(scalar => written.contains(scalar.json))
+  named = Scalar.all.filter(scalar => {
+    written.contains(scalar.json) or (scalar.when() is not none and written.contains("2027"))
+  })
+
   List.filled_by(12, index => {
     others = List.filled_by(3, _ => Scalar.all[rng.below(Scalar.all.size)])
     draw_object(edit rng, named + others, index % 4)
@@ -442,23 +481,30 @@ test "a negated comparison is the opposite of the plain one" (checks: List<Check
 }
 
 fn every_comparison(left: Side, right: Side) -> List<Rule> {
-  checks = Operator.all.map(operator => Check.compare(left, operator, right))
+  var checks = Operator.all.map(operator => Check.compare(left, operator, right))
+  if right is :literal(literal) { checks.push(:one_of(left, [literal])) }
   checks.flat_map(check => [Rule.plain(check), :negated(check)])
     + Inequality.all.map(inequality => Rule.unequal(left, inequality, right))
 }
 
-fn field_side(key: Key) -> Side { :field(Field { carets: 0, parents: [], last: key }) }
+// Each value as a condition can have it: written out, or as this field of an event's.
+fn every_side(key: Key) -> List<(Side, List<(Key, Data)>)> {
+  var sides = List<(Side, List<(Key, Data)>)>()
+  for when in When.all { sides.push((:literal(:when(when)), [])) }
+  for scalar in Scalar.all {
+    sides.push((:literal(:scalar(scalar)), []))
+    sides.push((:field(Field { carets: 0, parents: [], last: key }), [(key, :scalar(scalar))]))
+  }
+
+  sides
+}
 
 // A drawn condition seldom meets the one pair of values that shows a slip in an operator.
 test "every comparison of two values agrees with the model, whether they're logged or written" {
-  for a in Scalar.all {
-    for b in Scalar.all {
-      event = Object { members: [(:word, :scalar(a)), (:quoted, :scalar(b))] }
-      for left in [field_side(:word), :scalar(a)] {
-        for right in [field_side(:quoted), :scalar(b)] {
-          for rule in every_comparison(left, right) { expect_as_modeled(rule, event) }
-        }
-      }
+  for (left, left_members) in every_side(:word) {
+    for (right, right_members) in every_side(:quoted) {
+      event = Object { members: left_members + right_members }
+      for rule in every_comparison(left, right) { expect_as_modeled(rule, event) }
     }
   }
 }
