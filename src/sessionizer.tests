@@ -39,6 +39,22 @@ fn run(events: [Event], idle_timeout: Duration, skew: Duration) -> Lines {
   lines
 }
 
+// Where a session goes in the output. It ends at an event, or else when its timeout runs out, which
+// is after all the events at that time. A restart comes just before its start event.
+data Ending { time: Moment, is_after_events: Bool, line: Int, is_after_line: Bool, user: Text }
+
+Ending is Ordered
+
+fn ending(reason: EndReason, last: Event, next: Event?, idle_timeout: Duration) -> Ending {
+  (time, is_after_events, line) = match (reason, next) {
+    (:end_condition, _) => (last.time, false, last.line)
+    (:restart, some(start)) => (start.time, false, start.line)
+    else => (last.time + idle_timeout, true, 0)
+  }
+
+  Ending { time, is_after_events, line, is_after_line: reason is :end_condition, user: last.user }
+}
+
 // Works from the whole log at once: sorts each user's events, and cuts between neighbors.
 fn model(events: [Event], idle_timeout: Duration, skew: Duration) -> Lines {
   var lines = Lines {}, in_time = List<Event>()
@@ -47,6 +63,7 @@ fn model(events: [Event], idle_timeout: Duration, skew: Duration) -> Lines {
     if is_late { lines.late.push(event.line) } else { in_time.push(event) }
   }
 
+  var endings = List<(Ending, List<Int>, EndReason)>()
   for user in User.all {
     own = in_time.filter(event => event.user == user.name).sorted_by(event => event.time)
     var current = List<Int>()
@@ -61,10 +78,12 @@ fn model(events: [Event], idle_timeout: Duration, skew: Duration) -> Lines {
         none => :end_of_input
       }
 
-      lines.sessions.push((replace(edit current, []), reason))
+      position = ending(reason, event, own.get(at + 1), idle_timeout)
+      endings.push((position, replace(edit current, []), reason))
     }
   }
 
+  lines.sessions = endings.sorted_by(each => each.0).map(each => (each.1, each.2))
   lines
 }
 
@@ -77,7 +96,7 @@ test "matches a model that sorts the whole log" (
   actual = run(events, idle_seconds * 2s, skew_seconds * 1s)
   expected = model(events, idle_seconds * 2s, skew_seconds * 1s)
   expect actual.late == expected.late
-  expect actual.sessions.sorted_by(each => each.0) == expected.sessions.sorted_by(each => each.0)
+  expect actual.sessions == expected.sessions
 }
 
 test "disorder within the skew changes nothing, not even the order of the sessions" (
