@@ -50,6 +50,12 @@ test "milliseconds aren't mistaken for seconds" {
 
 test "a user may be a number" { expect read(`{"time":0,"user":42}`).user == "42" }
 
+test "a user is read without its escapes, and otherwise as it's spelled" {
+  users = [`"\u0061"`, `"A"`, `" a"`, "42.0", "18446744073709551617", `"\ud800"`]
+  expect users.map(user => read(`{"time":0,"user":` + user + "}").user)
+    == ["a", "A", " a", "42.0", "18446744073709551617", "\u{fffd}"]
+}
+
 test "a dotted field is one name, or a path through objects" {
   dotted = LogFormat { ..plain_format(), user_field: "user.id" }
   line = each(`{"time":0,"user":{"id":"ann"}}`, `{"time":0,"user.id":"ann"}`)

@@ -86,6 +86,36 @@ test "a line that isn't an event is reported, and the rest are placed" with scen
   })
 }
 
+test "each way of not being an event has its own message" with scenarios {
+  with_tool(() => {
+    (line, problem) = each(
+      ("[]", "it isn't a JSON object"),
+      (`{"at":1,"who":true}`, `its "who" isn't a text or a number`),
+      (`{"time":1,"who":"ann"}`, `it has no "at"`),
+      (
+        `{"at":"noon","who":"ann"}`,
+        `its "at" isn't a time such as 2027-01-07T09:30:00Z, or nanoseconds since 1970`,
+      ),
+    )
+
+    options = "{usual} --user-field who --time-field at --epoch-unit nanoseconds"
+    expect run_command(options, input: line)
+      == CommandResult { exit_code: 1, stderr: "sessionize: line 1 was skipped: {problem}\n" }
+  })
+}
+
+test "a gap or a delay is one microsecond too long, or not at all" with scenarios {
+  with_tool(() => {
+    times = ["100", "160", "155", "154.999999", "220.000001"]
+    log = times.map(time => "\{\"time\":{time},\"user\":\"ann\"}\n").join("")
+    result = run_command(usual, input: log)
+    expect result.stdout.lines().map(line => json.parse(line).at("event_count").int()) == [3, 1]
+    expect result.stderr
+      == "sessionize: 1 late event; at worst, line 4 was 5.000001s behind line 2\n"
+    expect (read_file("late") else "").contains(`"behind_seconds":5.000001,"behind_line":2,`)
+  })
+}
+
 test "records are written while the log is still open" with scenarios {
   with_tool(() => {
     process = start_command(usual)
