@@ -104,6 +104,5 @@ pub fn Buffer.release(edit self, limit: Moment) -> Event? {
 
   // No other event has its line, so the heap's order leaves no tie.
   prove (old @held).items().count(event => event.line == released.line) <= 1
-  prove @held.items().count(event => event.line == released.line) == 0
   released
 }

@@ -80,9 +80,6 @@ proof fn held_events_continue(on_time: [Event], buffer: Buffer, grouper: Grouper
 
   require every event in buffer.held.items() { event.time > grouper.now }
   claim sitting.continues(on_time, grouper.placed, grouper.now)
-
-  prove every event in grouper.placed { on_time.count_of(event) > 0 }
-  prove every event in on_time { placed_or_held(buffer, grouper, event) > 0 }
 }
 
 // Moves the held events up to `limit` into their sessions, and returns the sessions that end.
@@ -121,13 +118,11 @@ fn group_until(edit buffer: Buffer, edit grouper: Grouper, limit: Moment) -> Lis
       each.session.idle_timeout == grouper.idle_timeout and each.reason is not :end_of_input
     }
 
-    proof sitting.all_stay(grouper.placed, grouper.placed, grouper.now, next.time, ended)
     ended.append(grouper.advance(next.time))
     proof sitting.all_stay(grouper.placed, grouper.placed + [next], next.time, next.time, ended)
     ended.append(grouper.place(next))
   }
 
-  proof sitting.all_stay(grouper.placed, grouper.placed, grouper.now, limit, ended)
   ended.append(grouper.advance(limit))
   ended
 }
@@ -174,12 +169,15 @@ pub fn Sessionizer.add(edit self, take event: Event) -> Outcome {
   if @buffer.add(event) is some(late) { return :late(late) }
   limit = @buffer.settled_time()
   @on_time = proof_only(@on_time + [old event])
+
+  // An event that isn't late belongs after all that was settled, so it spoils no earlier session.
   proof sitting.all_stay(old @on_time, @on_time, @grouper.now, limit, @given)
   ended = group_until(edit @buffer, edit @grouper, limit)
+
+  // The new sessions are sittings of the placed events, and the held ones all belong after those.
   proof held_events_continue(@on_time, @buffer, @grouper)
   proof sitting.all_stay(@grouper.placed, @on_time, limit, limit, ended)
   @given = proof_only(@given + ended)
-  proof sitting.all_stay(@on_time, @on_time, limit, @buffer.newest_time, @given)
   :accepted(ended)
 }
 
@@ -202,7 +200,6 @@ pub fn Sessionizer.finish(take self) -> List<Ended> {
   }
 
   spec on_time = @on_time
-  proof sitting.all_stay(on_time, on_time, @grouper.now, @buffer.newest_time, @given)
   var buffer = take @buffer, grouper = take @grouper
   limit = buffer.newest_time
   var ended = group_until(edit buffer, edit grouper, limit)

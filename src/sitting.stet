@@ -131,17 +131,12 @@ pub proof fn goes_on(log: [Event], event: Event, before: Session, after: Session
   require every earlier in log { earlier.precedes(event) }
   require is_up_to_date(log, before), after.events == before.events + [event]
   claim is_up_to_date(log + [event], after)
-
-  adding_keeps_unbroken(log, event, before)
-  prove is_next(log + [event], before.last(), event)
 }
 
 pub proof fn is_unaffected(log: [Event], event: Event, session: Session) {
   require every earlier in log { earlier.precedes(event) }
   require is_up_to_date(log, session), event.user != session.first().user
   claim is_up_to_date(log + [event], session)
-
-  adding_keeps_unbroken(log, event, session)
 }
 
 pub proof fn restarts(log: [Event], event: Event, ended: Ended) {
@@ -149,13 +144,4 @@ pub proof fn restarts(log: [Event], event: Event, ended: Ended) {
   require is_up_to_date(log, ended.session), not has_timed_out(ended.session, event.time)
   require ended.reason is :restart, event.is_start, event.user == ended.session.first().user
   claim is_sitting(log + [event], event.time, ended)
-
-  adding_keeps_unbroken(log, event, ended.session)
-  prove is_next(log + [event], ended.session.last(), event)
-}
-
-proof fn adding_keeps_unbroken(log: [Event], event: Event, session: Session) {
-  require every earlier in log { earlier.precedes(event) }
-  require is_unbroken(log, session)
-  claim is_unbroken(log + [event], session)
 }
