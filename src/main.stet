@@ -114,6 +114,8 @@ fn Run.add_line(edit self, line: [u8]) {
 
 // Reads until the log ends or the task is canceled, and returns the error that stopped it, if any.
 fn Run.add_lines(edit self, edit log: io.Reader) -> io.Error? {
+  claim if succeeds { Run.add_line never failed }
+
   // Each line is added once, before the next is read.
   claim after io.Reader.read_line(_) returned some(_) { Run.add_line called }
   claim before io.Reader.read_line(_) { io.Reader.read_line.calls.size == Run.add_line.calls.size }
@@ -176,10 +178,14 @@ fn open_log(path: Path?, late_path: Path) -> io.Reader {
 
 // Returns 1 if any line was skipped, and otherwise 0.
 fn sessionize(options: Options) -> u8 {
-  // The sessions that are still open are written before the tool ends, even by a signal.
-  claim if succeeds { Run.finish returned _ }
+  // However the reading stopped, the open sessions are written before the tool ends.
+  claim after Run.add_lines(_, _) returned _ { Run.finish called }
   claim before Signals.exit_with_signal(_) { Run.finish returned _ }
+  claim if succeeds { Run.finish returned _ }
+  claim if succeeds { Run.add_lines never failed }
 
+  // One sessionizer sees the whole log, with the limits that were asked for.
+  claim Sessionizer.new.calls.size <= 1
   claim before Sessionizer.new(idle_timeout, skew) {
     idle_timeout == options.idle and skew == options.skew
   }
