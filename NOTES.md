@@ -35,7 +35,8 @@ None.
 - A session's duration runs from its first event to its last, and leaves out the idle time after it.
 - An event that meets both conditions is a session by itself.
 - A late event has no effect on any session, even if it meets a condition.
-- A user is a text or a number, and is written as a text. So `42` and `"42"` are one user.
+- A user is a text or a number, and is written as a text. So `42` and `"42"` are one user,
+  but `42.0` is another. An escape that's half a character, such as `\ud800`, is read as U+FFFD.
 - Blank lines are ignored. If a line repeats a name, its last value counts.
 - In a condition, a comparison with a null or between types is false, apart from `= null`. So
   `a = b` is false if both are missing, and `a != b` is true.
@@ -47,6 +48,9 @@ None.
 - A written `any(…)` needs an object that meets its condition, so it's false if there are none.
 - In a condition, a text that's compared with a date or a time is read as one, and a list or an
   object is compared as its JSON text. `contains`, `starts_with` and `like` ignore ASCII case.
+- In a `like` pattern, `%` matches any run of characters and `_` matches one, with no escape.
+- A date is compared with a time as midnight in UTC. Two texts are compared as texts, even if both
+  hold times.
 - If any events were late, one line on standard error counts them and names the furthest behind.
 - SIGINT, SIGTERM, SIGHUP or a read error ends the log there. What was read is written, and the tool
   then ends by that signal, or with 2. If the sessions' reader goes away, it ends with 141.
