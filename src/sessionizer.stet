@@ -196,6 +196,7 @@ pub fn Sessionizer.finish(take self) -> List<Ended> {
   }
 
   claim every each in old @given + result { not is_cut_needlessly(old @on_time, each.session) } by {
+    // Each reason, if it's true, rules that out.
     sitting.has_cause(old @on_time, (old self).newest_time(), each)
   }
 
