@@ -320,3 +320,19 @@ test "a dot in backticks, a text or a number isn't a step" with scenarios {
       ]
   })
 }
+
+// Python logs a name that isn't UTF-8 in this way. These are José and Josè, from Latin-1.
+test "ids that differ only in half a character are different users" with scenarios {
+  with_tool(() => {
+    log = [
+      `{"time":1,"user":"Jos\udce9","event":"login"}`,
+      `{"time":2,"user":"Jos\udce8","event":"logout"}`,
+    ]
+    records = run_command(usual, input: lines(log)).stdout.lines().map(line => json.parse(line))
+    expect records.map(record => (record.at("user").json(), record.at("end_reason").text()))
+      == [(`"Jos\udce8"`, "end_condition"), (`"Jos\udce9"`, "end_of_input")]
+
+    expect sessions_of("from != to", "false", [`"from":"Jos\udce9","to":"Jos\udce8"`])
+      == ["start_condition [10] end_of_input"]
+  })
+}
