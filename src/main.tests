@@ -336,3 +336,50 @@ test "ids that differ only in half a character are different users" with scenari
       == ["start_condition [10] end_of_input"]
   })
 }
+
+// Ways to write one UTF-16 unit in JSON. Two of the halves make a character if they're in order.
+const unit_spellings: List<(Text, Text)> = [
+  ("a", `\u0061`),
+  ("A", `\u0041`),
+  ("é", `\u00e9`),
+  (`\"`, `\u0022`),
+  (`\\`, `\u005c`),
+  (`\n`, `\u000a`),
+  (`\ud83d`, `\uD83D`),
+  (`\ud83e`, `\uD83E`),
+  (`\ude00`, `\uDE00`),
+  ("\u{fffd}", `\ufffd`),
+]
+
+// Every id of up to two of those units, as two JSON strings that are spelled differently.
+fn every_id() -> List<(Text, Text)> {
+  pairs = unit_spellings.flat_map(a => unit_spellings.map(b => (a.0 + b.0, a.1 + b.1)))
+  ([("", "")] + unit_spellings + pairs).map(id => ("\"{id.0}\"", "\"{id.1}\""))
+}
+
+test "each id is one user however it's spelled, and no other id is that user" with scenarios {
+  with_tool(() => {
+    ids = every_id()
+    logins = ids.map(id => "\{\"time\":1,\"event\":\"login\",\"user\":{id.0}}\n")
+    logouts = ids.map(id => "\{\"time\":2,\"event\":\"logout\",\"user\":{id.1}}\n")
+    again = ids.map(id => "\{\"time\":-9,\"user\":{id.1}}\n")
+    sessions = run_command(usual, input: (logins + logouts + again).join("")).stdout.lines()
+    late = (read_file("late") else "").lines()
+    expect sessions.map(line => json.parse(line).at("event_count").int()) == ids.map(_ => 2)
+    for records in [sessions, late] {
+      expect records.map(line => json.normalize(json.parse(line).at("user").json()))
+        == ids.map(id => json.normalize(id.0))
+    }
+  })
+}
+
+test "in a condition, each id is equal to itself and to no other" {
+  equal = condition.parse("a = b")
+  ids = every_id()
+  for i, first in ids {
+    for j, second in ids {
+      event = "\{\"a\":{first.0},\"b\":{second.1}}"
+      expect (event, equal.is_met_by(json.parse(event).root())) == (event, i == j)
+    }
+  }
+}
