@@ -36,7 +36,9 @@ None.
 - An event that meets both conditions is a session by itself.
 - A late event has no effect on any session, even if it meets a condition.
 - A user is a text or a number, and is written as a text. So `42` and `"42"` are one user,
-  but `42.0` is another. An escape that's half a character, such as `\ud800`, is read as U+FFFD.
+  but `42.0` is another.
+- An escape that's half a character, such as `\ud800`, is kept in a user's id, and `=` and `in` tell
+  it from any other. For order, `contains`, `starts_with` and `like`, it counts as U+FFFD.
 - Blank lines are ignored. If a line repeats a name, its last value counts.
 - In a condition, a comparison with a null or between types is false, apart from `= null`. So
   `a = b` is false if both are missing, and `a != b` is true.

@@ -49,19 +49,31 @@ fn passes(filter: Filter, scopes: [Node]) -> Bool {
   }
 }
 
-fn compares(left: Value, comparison: Comparison, right: Value) -> Bool {
-  Filter.compare(:value(left), comparison, :value(right)).evaluate(_ => none, (_, _) => none)
-    == true
+// A value to compare. A text with half a character, such as \ud800, has U+FFFD in its place, so it
+// keeps its JSON too, to tell it from others.
+data Compared { value: Value, exact_json: Text? = none }
+
+fn compares(left: Compared, comparison: Comparison, right: Compared) -> Bool {
+  if comparison is :equal and left.exact_json != right.exact_json { return false }
+  filter = Filter.compare(:value(left.value), comparison, :value(right.value))
+  filter.evaluate(_ => none, (_, _) => none) == true
 }
 
 fn is_time(operand: Operand) -> Bool { operand is :value(:time(_) | :date(_)) }
 
-fn any_value(operand: Operand, scopes: [Node], reads_times: Bool, test: fn(Value) -> Bool) -> Bool {
+fn any_value(
+  operand: Operand,
+  scopes: [Node],
+  reads_times: Bool,
+  test: fn(Compared) -> Bool,
+) -> Bool {
   match operand {
-    :value(:text(text)) => test(text_value(text, reads_times))
-    :value(value) => test(value)
-    :field(name) =>
-      any_node(name, scopes, node => value_of(node, reads_times) is some(value) and test(value))
+    :value(:text(text)) => test(Compared { value: text_value(text, reads_times) })
+    :value(value) => test(Compared { value })
+    :field(name) => any_node(name, scopes, node => {
+      value_of(node, reads_times) is some(value)
+        and test(Compared { value, exact_json: exact_json(node) })
+    })
   }
 }
 
@@ -94,6 +106,12 @@ fn value_of(node: Node, reads_times: Bool) -> Value? {
     // As text, these aren't null, and `contains` can search them.
     :list(_) | :object(_) | :raw => :text(node.json())
   }
+}
+
+fn exact_json(node: Node) -> Text? {
+  if not (try node.as_text()).contains("\u{fffd}") { return none }
+  written = node.json()
+  if json.has_lone_surrogate(written) { written } else { none }
 }
 
 fn text_value(text: Str, reads_times: Bool) -> Value {

@@ -1,8 +1,10 @@
 // One line of the log, with all that's needed to place it.
+import ./user { User }
+
 pub data Event {
   line: Int,  // Its line in the input, counted from 1.
   time: Moment,
-  user: Text,
+  user: User,
   is_start: Bool = false,  // Whether it meets the start condition.
   is_end: Bool = false,    // Whether it meets the end condition.
   json: Text = "",         // The event as it was logged.

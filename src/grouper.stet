@@ -3,14 +3,15 @@ import sorted { SortedMap }
 import ./event { Event }
 import ./session { Ended, Session }
 import ./sitting { is_sitting, is_up_to_date }
+import ./user { User }
 
 pub type Grouper {
   pub readonly idle_timeout: Duration,
   // How far the log has got. No event before this time is still to come.
   pub readonly now: Moment,
-  pub readonly open: Map<Text, Session> = Map(),
+  pub readonly open: Map<User, Session> = Map(),
   // The time of each open session's last event, and its user. The first is the next to time out.
-  by_last_event: SortedMap<(Moment, Text), ()> = SortedMap.new(),
+  by_last_event: SortedMap<(Moment, User), ()> = SortedMap.new(),
   // Every event that has been put in a session, whether or not that's still open.
   pub readonly placed: ProofOnly<List<Event>> = proof_only([]),
 }
@@ -61,7 +62,7 @@ fn Grouper.remove_idle(edit self, time: Moment) -> Session? {
   @remove(user)
 }
 
-fn Grouper.remove(edit self, user: Str) -> Session? {
+fn Grouper.remove(edit self, user: User) -> Session? {
   claim every event: Event {
     @copies(event) + (if result is some(session) { session.events.count_of(event) } else { 0 })
       == (old self).copies(event)

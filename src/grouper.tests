@@ -9,13 +9,13 @@ fn group(events: [(Int, Str, Kind)]) -> List<Text> {
     ended.append(grouper.advance(time))
     is_start = kind is :start | :both
     is_end = kind is :end | :both
-    ended.append(grouper.place(Event { line, time, user, is_start, is_end }))
+    ended.append(grouper.place(Event { line, time, user: User(user), is_start, is_end }))
   }
 
   ended.append(grouper.finish())
   ended.map(each => {
     seconds = each.session.events.map(event => event.time.seconds())
-    "{each.session.first().user} {seconds} {each.reason.name}"
+    "{each.session.first().user.text} {seconds} {each.reason.name}"
   })
 }
 

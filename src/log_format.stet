@@ -4,6 +4,7 @@ import json { Node }
 import time
 import ./condition { Condition }
 import ./event { Event }
+import ./user { User }
 
 // What a time that's written as a number counts, from the start of 1970. One of the unit is 10 to
 // the power of `exponent` microseconds.
@@ -68,9 +69,10 @@ fn find(object: Node, path: Str) -> Node {
 }
 
 // Machines may disagree on an id's type, so 42 and "42" are one user.
-fn read_user(node: Node) -> Text {
+fn read_user(node: Node) -> User {
   match node.value() {
-    :text(id) | :number(id) => id
+    :text(text) => User { text, json: node.json() }
+    :number(digits) => User(digits)
     :missing | :null => fail NotEvent.no_user
     else => fail NotEvent.bad_user
   }

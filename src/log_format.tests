@@ -12,8 +12,14 @@ fn read(line: Str) -> Event { plain_format().read(1, line) }
 
 test "an event keeps all of its fields, and its numbers' spelling" {
   logged = `{"time":"1970-01-01T01:00:05+01:00","user":"ann","event":"login","price":1.50}`
-  expect read(logged)
-    == Event { line: 1, time: Moment.from_seconds(5), user: "ann", is_start: true, json: logged }
+  expect read(logged) == Event {
+    line: 1,
+    time: Moment.from_seconds(5),
+    user: User("ann"),
+    is_start: true,
+    json: logged,
+  }
+
   expect read(`{"time":5,"user":"ann","event":"logout"}`)
     is Event { is_start: false, is_end: true, .. }
 }
@@ -48,22 +54,22 @@ test "milliseconds aren't mistaken for seconds" {
   expect read(`{"time":1799312400000,"user":"ann"}`) fails NotEvent.bad_time
 }
 
-test "a user may be a number" { expect read(`{"time":0,"user":42}`).user == "42" }
+test "a user may be a number" { expect read(`{"time":0,"user":42}`).user == User("42") }
 
 test "a user is read without its escapes, and otherwise as it's spelled" {
   users = [`"\u0061"`, `"A"`, `" a"`, "42.0", "18446744073709551617", `"\ud800"`]
-  expect users.map(user => read(`{"time":0,"user":` + user + "}").user)
-    == ["a", "A", " a", "42.0", "18446744073709551617", "\u{fffd}"]
+  expect users.map(user => read(`{"time":0,"user":` + user + "}").user.json)
+    == [`"a"`, `"A"`, `" a"`, `"42.0"`, `"18446744073709551617"`, `"\ud800"`]
 }
 
 test "a dotted field is one name, or a path through objects" {
   dotted = LogFormat { ..plain_format(), user_field: "user.id" }
   line = each(`{"time":0,"user":{"id":"ann"}}`, `{"time":0,"user.id":"ann"}`)
-  expect dotted.read(1, line).user == "ann"
+  expect dotted.read(1, line).user == User("ann")
 }
 
 test "a repeated name has its last value" {
-  expect read(`{"time":0,"user":"ann","user":"bob"}`).user == "bob"
+  expect read(`{"time":0,"user":"ann","user":"bob"}`).user == User("bob")
 }
 
 test "an event may be nested to any depth" {

@@ -7,7 +7,7 @@ import ./session { Ended }
 pub fn session_line(ended: Ended) -> Text {
   session = ended.session
   record = json.object()
-    .put("user", session.first().user)
+    .raw("user", session.first().user.json)
     .put("start", session.first().time)
     .put("end", session.last().time)
     .raw("duration_seconds", seconds(session.duration()))
@@ -21,7 +21,7 @@ pub fn session_line(ended: Ended) -> Text {
 pub fn late_line(late: Late) -> Text {
   record = json.object()
     .put("line", late.event.line)
-    .put("user", late.event.user)
+    .raw("user", late.event.user.json)
     .put("time", late.event.time)
     .raw("behind_seconds", seconds(late.behind()))
     .put("behind_line", late.newest_line)

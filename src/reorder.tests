@@ -1,5 +1,7 @@
+import ./user { User }
+
 fn event_at(line: Int, second: Int) -> Event {
-  Event { line, time: Moment.from_seconds(second), user: "ann" }
+  Event { line, time: Moment.from_seconds(second), user: User("ann") }
 }
 
 fn Buffer.settled_lines(edit self) -> List<Int> {

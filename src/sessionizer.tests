@@ -1,10 +1,11 @@
 import ./session { EndReason }
+import ./user { User }
 
-type User = ann | bob | cy
+type Name = ann | bob | cy
 type Seconds = Int where 0 <= it <= 6
 
 // An event's time is the sum of the waits so far, less its own delay.
-data Arrival { wait: Seconds, delay: Seconds, user: User, is_start: Bool, is_end: Bool }
+data Arrival { wait: Seconds, delay: Seconds, user: Name, is_start: Bool, is_end: Bool }
 
 // Sessions and late events, by their lines.
 data Lines { sessions: List<(List<Int>, EndReason)> = [], late: List<Int> = [] }
@@ -14,7 +15,7 @@ fn events_of(arrivals: [Arrival]) -> List<Event> {
   for line, Arrival { wait, delay, user, is_start, is_end } in arrivals {
     clock += wait
     time = Moment.from_seconds(clock - delay)
-    events.push(Event { line, time, user: user.name, is_start, is_end })
+    events.push(Event { line, time, user: User(user.name), is_start, is_end })
   }
 
   events
@@ -41,7 +42,7 @@ fn run(events: [Event], idle_timeout: Duration, skew: Duration) -> Lines {
 
 // Where a session goes in the output. It ends at an event, or else when its timeout runs out, which
 // is after all the events at that time. A restart comes just before its start event.
-data Ending { time: Moment, is_after_events: Bool, line: Int, is_after_line: Bool, user: Text }
+data Ending { time: Moment, is_after_events: Bool, line: Int, is_after_line: Bool, user: User }
 
 Ending is Ordered
 
@@ -64,8 +65,8 @@ fn model(events: [Event], idle_timeout: Duration, skew: Duration) -> Lines {
   }
 
   var endings = List<(Ending, List<Int>, EndReason)>()
-  for user in User.all {
-    own = in_time.filter(event => event.user == user.name).sorted_by(event => event.time)
+  for user in Name.all {
+    own = in_time.filter(event => event.user == User(user.name)).sorted_by(event => event.time)
     var current = List<Int>()
     for at, event in own {
       current.push(event.line)
@@ -109,7 +110,7 @@ test "disorder within the skew changes nothing, not even the order of the sessio
 }
 
 fn event_at(line: Int, second: Int, user: Str = "ann") -> Event {
-  Event { line, time: Moment.from_seconds(second), user }
+  Event { line, time: Moment.from_seconds(second), user: User(user) }
 }
 
 test "a delayed event bridges a gap that looked too long" {
