@@ -37,3 +37,16 @@ assert outcome == (-signal.SIGTERM, ""), outcome
 # This is what happens to a log that's rotated in place.
 exit_code, message = stop_partway(lambda process: os.truncate("log", 0))
 assert exit_code == 2 and "the log was cut short" in message, (exit_code, message)
+
+# No session ends until the log has, so this signal comes while the open ones are being written.
+with open("log", "w") as log:
+    for n in range(EVENT_COUNT):
+        log.write(json.dumps({"time": 0, "user": n}) + "\n")
+
+options = "--start false --end false --idle 1h --skew 0s --late late log".split()
+process = subprocess.Popen([os.environ["PROGRAM"], *options], stdout=subprocess.PIPE)
+first = process.stdout.readline()
+process.terminate()
+written = len([first, *process.stdout])
+assert written == EVENT_COUNT, f"{written} of {EVENT_COUNT} events were written"
+assert process.wait() == -signal.SIGTERM
