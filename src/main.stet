@@ -52,6 +52,10 @@ type Run {
   // So each event has a later line than those before it, which settles ties between their times.
   claim every event in @sessionizer.arrived() { event.line <= @line_count }
 
+// No record is written at a time when a signal would just kill the tool.
+claim before io.write_stdout(_) inside sockets.until_signal { true }
+claim before io.File.add(_, _) inside sockets.until_signal { true }
+
 fn warn(message: Str) { io.print_error("sessionize: {message}") }
 
 fn print_sessions(sessions: [Ended]) {

@@ -1,6 +1,6 @@
 #!/usr/bin/env python3
-"""Stops the built program partway through a log, while it's waiting for a slow reader. The events
-that it had read must all come out, each once."""
+"""Stops the built program while it's waiting for a slow reader. The events that it had read must all
+come out, each once."""
 import json
 import os
 import signal
@@ -8,6 +8,10 @@ import subprocess
 import time
 
 EVENT_COUNT = 50_000
+
+# The program leaves a signal alone if it starts with it ignored, as under nohup.
+for kind in (signal.SIGINT, signal.SIGHUP):
+    signal.signal(kind, signal.SIG_DFL)
 
 
 def stop_partway(stop):
@@ -38,15 +42,26 @@ assert outcome == (-signal.SIGTERM, ""), outcome
 exit_code, message = stop_partway(lambda process: os.truncate("log", 0))
 assert exit_code == 2 and "the log was cut short" in message, (exit_code, message)
 
-# No session ends until the log has, so this signal comes while the open ones are being written.
-with open("log", "w") as log:
-    for n in range(EVENT_COUNT):
-        log.write(json.dumps({"time": 0, "user": n}) + "\n")
 
-options = "--start false --end false --idle 1h --skew 0s --late late log".split()
-process = subprocess.Popen([os.environ["PROGRAM"], *options], stdout=subprocess.PIPE)
-first = process.stdout.readline()
-process.terminate()
-written = len([first, *process.stdout])
-assert written == EVENT_COUNT, f"{written} of {EVENT_COUNT} events were written"
-assert process.wait() == -signal.SIGTERM
+def stop_after_the_log(signals):
+    """No session ends until the log has, so the signals come while the open ones are written."""
+    with open("log", "w") as log:
+        for n in range(EVENT_COUNT):
+            log.write(json.dumps({"time": 0, "user": n}) + "\n")
+
+    options = "--start false --end false --idle 1h --skew 0s --late late log".split()
+    process = subprocess.Popen([os.environ["PROGRAM"], *options], stdout=subprocess.PIPE)
+    first = process.stdout.readline()
+    for kind in signals:
+        process.send_signal(kind)
+        time.sleep(0.1)
+
+    users = sorted(int(json.loads(line)["user"]) for line in [first, *process.stdout])
+    assert users == list(range(EVENT_COUNT)), f"{len(users)} sessions were written"
+    return process.wait()
+
+
+for kind in (signal.SIGINT, signal.SIGTERM, signal.SIGHUP):
+    assert stop_after_the_log([kind]) == -kind
+
+assert stop_after_the_log([signal.SIGTERM, signal.SIGHUP, signal.SIGTERM]) == -signal.SIGTERM
