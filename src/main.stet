@@ -43,7 +43,7 @@ type Failure = bad_option(Text) | read_failed(Text) | write_failed(Text) | outpu
 type Run {
   format: LogFormat,
   sessionizer: Sessionizer,
-  late_report: io.File,
+  late_report: read io.File,
   line_count: Int = 0,
   skipped_count: Int = 0,
   late_count: Int = 0,
@@ -144,15 +144,44 @@ fn Run.finish(take self) {
   claim after Sessionizer.finish(_) returned ended { print_sessions(ended) called }
   claim print_sessions.calls.size <= 1
 
-  Run { sessionizer, late_report, late_count, furthest_behind, .. } = take self
-  print_sessions(sessionizer.finish())
-  late_report.close() catch e { fail late_report_failure(e) }
+  Run { sessionizer, late_count, furthest_behind, .. } = take self
+  ended = sessionizer.finish()
+  tasks.uncanceled(forever, () => print_sessions(ended))
 
   // This shows what skew would have been enough, or which line has a wrong date.
   if furthest_behind is some(late) {
     worst = "line {late.event.line} was {late.behind()} behind line {late.newest_line}"
     warn("{late_count.with_noun("late event", "late events")}; at worst, {worst}")
   }
+}
+
+// Reads the log and writes its records. Returns how many lines were skipped.
+fn group_log(
+  options: Options,
+  format: LogFormat,
+  edit log: io.Reader,
+  late_report: io.File,
+) -> Int {
+  // However the reading stopped, the open sessions are written before the tool ends.
+  claim after Run.add_lines(_, _) returned _ { Run.finish called }
+  claim if succeeds { Run.finish returned _ }
+  claim if succeeds { Run.add_lines never failed }
+
+  // One sessionizer sees the whole log, with the limits that were asked for.
+  claim Sessionizer.new.calls.size <= 1
+  claim before Sessionizer.new(idle_timeout, skew) {
+    idle_timeout == options.idle and skew == options.skew
+  }
+
+  var run = Run { format, sessionizer: Sessionizer(options.idle, options.skew), late_report }
+  read_error = run.add_lines(edit log)
+  skipped_count = run.skipped_count
+  run.finish()
+  if read_error is some(e) and e.reason is not :canceled {
+    fail Failure.read_failed("the log was cut short: {e}")
+  }
+
+  skipped_count
 }
 
 fn parse_condition(option: Str, text: Str) -> Condition {
@@ -182,17 +211,11 @@ fn open_log(path: Path?, late_path: Path) -> io.Reader {
 
 // Returns 1 if any line was skipped, and otherwise 0.
 fn sessionize(options: Options) -> u8 {
-  // However the reading stopped, the open sessions are written before the tool ends.
-  claim after Run.add_lines(_, _) returned _ { Run.finish called }
-  claim before Signals.exit_with_signal(_) { Run.finish returned _ }
-  claim if succeeds { Run.finish returned _ }
-  claim if succeeds { Run.add_lines never failed }
-
-  // One sessionizer sees the whole log, with the limits that were asked for.
-  claim Sessionizer.new.calls.size <= 1
-  claim before Sessionizer.new(idle_timeout, skew) {
-    idle_timeout == options.idle and skew == options.skew
-  }
+  // The log is grouped once, and the tool doesn't succeed or end by a signal until that's done.
+  claim group_log.calls.size <= 1
+  claim before group_log(given, _, _, _) { given == options }
+  claim before Signals.exit_with_signal(_) { group_log returned _ }
+  claim if succeeds { group_log returned _ }
 
   // No file is changed but the late report, and not until it's known not to be the log.
   claim before file_changes.create(path) { open_log(options.log?.path(), path) returned _ }
@@ -213,20 +236,17 @@ fn sessionize(options: Options) -> u8 {
 
   late_report = file_changes.create(options.late.path()) catch e { fail late_report_failure(e) }
 
-  var run = Run { format, sessionizer: Sessionizer(options.idle, options.skew), late_report }
-  (read_error, signal) =
-    sockets.until_signal([:int, :term, :hup], forever, () => run.add_lines(edit log))
-  exit_code: u8 = if run.skipped_count > 0 { 1 } else { 0 }
+  // A failure is carried out as a value, since a signal would otherwise replace its exit code.
+  var skipped_count = 0
+  (failure, signal) = sockets.until_signal([:int, :term, :hup], forever, () => {
+    skipped_count = group_log(options, format, edit log, late_report) catch e { return some(e) }
+    none
+  })
 
-  // However the reading stopped, the events that were read still have to be written.
-  run.finish()
-  if signal is some(received) {
-    Signals.exit_with_signal(received)
-  } else if read_error is some(e) {
-    fail Failure.read_failed("the log was cut short: {e}")
-  }
-
-  exit_code
+  if failure is some(e) { fail e }
+  late_report.close() catch e { fail late_report_failure(e) }
+  if signal is some(received) { Signals.exit_with_signal(received) }
+  if skipped_count > 0 { 1 } else { 0 }
 }
 
 fn report_error(exit_code: u8, message: Str) -> u8 {

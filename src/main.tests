@@ -182,6 +182,17 @@ test "a signal ends the log, and what was read is still written" with scenarios 
   })
 }
 
+test "a signal doesn't hide that output was lost" with scenarios {
+  with_tool(() => {
+    process = start_command(usual)
+    process.type_text(sample_log())
+    expect becomes_true(1s, () => process.stdout() == ann_session())
+    process.close_output()
+    process.signal(:term)
+    expect process.wait_for_exit(1s) == 141
+  })
+}
+
 test "the warning about late events points to a line with a wrong date" with scenarios {
   with_tool(() => {
     wrong = `{"time":1000000000,"user":"bob"}`
