@@ -65,3 +65,28 @@ for kind in (signal.SIGINT, signal.SIGTERM, signal.SIGHUP):
     assert stop_after_the_log([kind]) == -kind
 
 assert stop_after_the_log([signal.SIGTERM, signal.SIGHUP, signal.SIGTERM]) == -signal.SIGTERM
+
+
+def stop_piped(data):
+    """Returns the bytes that the program took from its input, and the times that it wrote."""
+    read_end, write_end = os.pipe()
+    os.write(write_end, data)
+    options = "--start false --end true --idle 1h --skew 0s --late late".split()
+    process = subprocess.Popen(
+        [os.environ["PROGRAM"], *options], stdin=read_end, stdout=subprocess.PIPE
+    )
+    first = process.stdout.readline()
+    time.sleep(0.5)  # Let the pipe fill up.
+    process.terminate()
+    times = [json.loads(line)["events"][0]["time"] for line in [first, *process.stdout]]
+    assert process.wait() == -signal.SIGTERM
+
+    os.close(write_end)
+    with open(read_end, "rb") as rest:
+        return data[: len(data) - len(rest.read())], times
+
+
+# What has been taken from a pipe can't be read again, so every whole event in it must come out.
+taken, times = stop_piped(b"".join(b'{"time":%d,"user":1}\n' % n for n in range(1000)))
+taken_count = taken.count(b"}")
+assert times == list(range(taken_count)), f"{len(times)} of {taken_count} events were written"
