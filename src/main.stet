@@ -120,6 +120,9 @@ fn Run.add_line(edit self, line: [u8]) {
 fn Run.add_lines(edit self, edit log: io.Reader) -> io.Error? {
   claim if succeeds { Run.add_line never failed }
 
+  // A line that has been taken from a pipe can't be read again, so none is left behind.
+  claim if succeeds and result is none { not log.buffered().has('\n') }
+
   // Each line is added once, before the next is read.
   claim after io.Reader.read_line(_) returned some(_) { Run.add_line called }
   claim before io.Reader.read_line(_) { io.Reader.read_line.calls.size == Run.add_line.calls.size }

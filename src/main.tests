@@ -182,6 +182,31 @@ test "a signal ends the log, and what was read is still written" with scenarios 
   })
 }
 
+test "wherever a signal cuts the log, each whole event before it is written" with scenarios {
+  with_tool(() => {
+    log = lines([login, "oops", too_late, logout, too_late])
+    for size in 0..=log.size {
+      received = log[..size]
+      whole = if received.ends_with("}") {
+        received
+      } else {
+        log[..(received.find_last('\n') else 0)]
+      }
+
+      expected = run_command(usual, input: whole)
+      expected_late = read_file("late")
+
+      process = start_command(usual)
+      process.type_text(received)
+      scenarios.wait(100ms)
+      process.signal(:term)
+      expect process.wait_for_exit(1s) == 143
+      expect (received, process.stdout(), process.stderr(), read_file("late"))
+        == (received, expected.stdout, expected.stderr, expected_late)
+    }
+  })
+}
+
 test "a signal doesn't hide that output was lost" with scenarios {
   with_tool(() => {
     process = start_command(usual)
