@@ -57,6 +57,7 @@ None.
 - SIGINT, SIGTERM, SIGHUP or a read error ends the log there. What was read is written, and the tool
   then ends by that signal, or with 2. It waits for a slow reader however many signals come, except
   that a second Ctrl-C ends it at once, and loses what's left.
+- A line that a signal or a read error cuts short is dropped, unless all of its object had come.
 - If a write fails, the tool stops there with 3, or with 141 if the sessions' reader has gone away,
   even after a signal. Both outputs may then be incomplete.
 - The tool refuses to run if any two of the log, the late report and standard output are one file.

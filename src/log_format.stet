@@ -60,6 +60,12 @@ pub fn LogFormat.read(self, line: Int, bytes: [u8]) -> Event {
   }
 }
 
+// A JSON object that's cut short isn't JSON, so this tells whether all of a line's event is there.
+pub fn is_whole_object(bytes: [u8]) -> Bool {
+  document = json.parse_with(bytes, json_options) catch _ { return false }
+  document.root().value() is :object(_)
+}
+
 // Logs write `user.id` both as one name and as an object's member, so this finds either.
 fn find(object: Node, path: Str) -> Node {
   if object.get(path) is some(member) { return member }

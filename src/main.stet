@@ -132,7 +132,7 @@ fn Run.add_lines(edit self, edit log: io.Reader) -> io.Error? {
       and read == line
   }
 
-  while not tasks.is_canceled() {
+  while log.buffered().has('\n') or not tasks.is_canceled() {
     line = (log.read_line() catch e { return e }) else break
 
     // A cancel mustn't drop a record that has already left the sessionizer.
@@ -165,10 +165,10 @@ fn group_log(
   edit log: io.Reader,
   late_report: io.File,
 ) -> Int {
-  // However the reading stopped, the open sessions are written before the tool ends.
-  claim after Run.add_lines(_, _) returned _ { Run.finish called }
+  // However the reading stopped, the open sessions are written, unless a write has already failed.
+  claim after Run.add_lines(_, _) returned _ { Run.finish called or Run.add_line failed _ }
   claim if succeeds { Run.finish returned _ }
-  claim if succeeds { Run.add_lines never failed }
+  claim if succeeds { Run.add_lines never failed and Run.add_line never failed }
 
   // One sessionizer sees the whole log, with the limits that were asked for.
   claim Sessionizer.new.calls.size <= 1
@@ -178,6 +178,11 @@ fn group_log(
 
   var run = Run { format, sessionizer: Sessionizer(options.idle, options.skew), late_report }
   read_error = run.add_lines(edit log)
+
+  // Reading may have stopped in the middle of a line, or just short of its newline.
+  rest = log.buffered()
+  if log_format.is_whole_object(rest) { tasks.uncanceled(forever, () => run.add_line(rest)) }
+
   skipped_count = run.skipped_count
   run.finish()
   if read_error is some(e) and e.reason is not :canceled {
