@@ -51,6 +51,12 @@ cmp log original
 expect_exit 2 sessionize --late both log > both
 expect_text err '--late is where the sessions are going'
 
+# Messages on standard error don't land on top of a late event, or of the log.
+expect_exit 0 sessionize --late err log > /dev/null
+expect_text err '{"line":3,"user":"bob",'
+sessionize --late late log > /dev/null 2<> log || true
+cmp log original
+
 expect_exit 0 sessionize --late late < log > redirected
 diff sessions redirected
 
