@@ -61,3 +61,6 @@ None.
 - If a write fails, the tool stops there with 3, or with 141 if the sessions' reader has gone away,
   even after a signal. Both outputs may then be incomplete.
 - The tool refuses to run if any two of the log, the late report and standard output are one file.
+  It also refuses if standard error is the log, and then exits with 2 and no message.
+- If standard error is the late report's file, the records and the messages share it, and it's
+  emptied only if the shell did that.

@@ -36,8 +36,13 @@ Options is cli.Cli {
   epoch_unit as "--epoch-unit"
 }
 
-// The ways that a run can fail. Each one holds the message for the user.
-type Failure = bad_option(Text) | read_failed(Text) | write_failed(Text) | output_closed
+// The ways that a run can fail, each with its message for the user, if it has one.
+type Failure =
+  | bad_option(Text)
+  | read_failed(Text)
+  | write_failed(Text)
+  | output_closed
+  | stderr_is_log  // A message would spoil the log.
 
 // A run through one log.
 type Run {
@@ -206,6 +211,7 @@ fn open_log(path: Path?, late_path: Path) -> io.Reader {
   log_path: Path = path else "/dev/stdin"
   log = io.stat(log_path)
   if log?.kind == :folder { fail io.error(log_path, :is_folder) }
+  if is_one_file(io.stat("/dev/stderr"), log) { fail Failure.stderr_is_log }
   late = io.stat(late_path)
   sessions = io.stat("/dev/stdout")
   if is_one_file(late, log) { fail Failure.bad_option("--late is the log itself") }
@@ -217,6 +223,19 @@ fn open_log(path: Path?, late_path: Path) -> io.Reader {
   io.reader_or_stdin(path)
 }
 
+// If standard error goes to the report's file, the report is written through it too. Opened twice,
+// the file would have a position for each, and the messages would land on top of the records.
+fn create_late_report(path: Path) -> io.File {
+  claim before file_changes.create(created) {
+    created.bytes == path.bytes or created.bytes == "/dev/stderr".bytes
+  }
+
+  claim never uses files except [files.read, file_changes.create]
+
+  is_stderr = is_one_file(io.stat(path), io.stat("/dev/stderr"))
+  file_changes.create(if is_stderr { "/dev/stderr" } else { path })
+}
+
 // Returns 1 if any line was skipped, and otherwise 0.
 fn sessionize(options: Options) -> u8 {
   // The log is grouped once, and the tool doesn't succeed or end by a signal until that's done.
@@ -226,8 +245,8 @@ fn sessionize(options: Options) -> u8 {
   claim if succeeds { group_log returned _ }
 
   // No file is changed but the late report, and not until it's known not to be the log.
-  claim before file_changes.create(path) { open_log(options.log?.path(), path) returned _ }
-  claim never uses files except [files.read, file_changes.create, io.File.add, io.File.close]
+  claim before create_late_report(path) { open_log(options.log?.path(), path) returned _ }
+  claim never uses files except [files.read, create_late_report, io.File.add, io.File.close]
 
   format = LogFormat {
     user_field: options.user_field,
@@ -242,7 +261,7 @@ fn sessionize(options: Options) -> u8 {
     fail Failure.read_failed("{e}")
   }
 
-  late_report = file_changes.create(options.late.path()) catch e { fail late_report_failure(e) }
+  late_report = create_late_report(options.late.path()) catch e { fail late_report_failure(e) }
 
   // A failure is carried out as a value, since a signal would otherwise replace its exit code.
   var skipped_count = 0
@@ -267,6 +286,7 @@ fn main() -> u8 {
     match failure {
       :bad_option(message) | :read_failed(message) => report_error(2, message)
       :write_failed(message) => report_error(3, message)
+      :stderr_is_log => 2
       :output_closed => 141  // As if by SIGPIPE, which is how `| head` ends other tools.
     }
   }
