@@ -100,6 +100,10 @@ fn Run.add_line(edit self, line: [u8]) {
   claim line.trim().is_empty() or LogFormat.read called
   claim before LogFormat.read(_, number, bytes) { number == old @line_count + 1 and bytes == line }
 
+  // A line that isn't an event is reported, and counted for the exit code.
+  claim after LogFormat.read(_, _, _) failed _ { warn called }
+  claim @skipped_count == old @skipped_count + if LogFormat.read failed _ { 1 } else { 0 }
+
   // Its event goes to the sessionizer once, and whatever comes out is written once.
   claim after LogFormat.read(_, _, _) returned event { Sessionizer.add(_, event) called }
   claim after Sessionizer.add(_, _) returned :accepted(ended) { print_sessions(ended) called }
@@ -121,9 +125,22 @@ fn Run.add_line(edit self, line: [u8]) {
   }
 }
 
-// Reads until the log ends or the task is canceled, and returns the error that stopped it, if any.
+// Whether a signal has come. It has a name here so that a claim can ask about its answer.
+fn is_stopping() -> Bool { tasks.is_canceled() }
+
+// Reads until the log ends or a signal comes, and returns the error that stopped it, if any.
 fn Run.add_lines(edit self, edit log: io.Reader) -> io.Error? {
   claim if succeeds { Run.add_line never failed }
+  claim @skipped_count >= old @skipped_count
+  claim (@skipped_count > old @skipped_count) == LogFormat.read failed _
+
+  // It reads to the end of the log, unless a signal came or it returns the error that a read gave.
+  claim if succeeds and result is none {
+    io.Reader.read_line never failed
+      and (last io.Reader.read_line returned none or last is_stopping returned true)
+  }
+
+  claim if succeeds and result is some(e) { io.Reader.read_line failed e }
 
   // A line that has been taken from a pipe can't be read again, so none is left behind.
   claim if succeeds and result is none { not log.buffered().has('\n') }
@@ -137,7 +154,7 @@ fn Run.add_lines(edit self, edit log: io.Reader) -> io.Error? {
       and read == line
   }
 
-  while log.buffered().has('\n') or not tasks.is_canceled() {
+  while log.buffered().has('\n') or not is_stopping() {
     line = (log.read_line() catch e { return e }) else break
 
     // A cancel mustn't drop a record that has already left the sessionizer.
@@ -174,6 +191,13 @@ fn group_log(
   claim after Run.add_lines(_, _) returned _ { Run.finish called or Run.add_line failed _ }
   claim if succeeds { Run.finish returned _ }
   claim if succeeds { Run.add_lines never failed and Run.add_line never failed }
+
+  claim if succeeds { (result > 0) == LogFormat.read failed _ }
+
+  // A read error fails the run, unless it came from a signal.
+  claim if succeeds {
+    every Run.add_lines(_, _) returned error { error is none or error?.reason == :canceled }
+  }
 
   // One sessionizer sees the whole log, with the limits that were asked for.
   claim Sessionizer.new.calls.size <= 1
@@ -242,7 +266,10 @@ fn sessionize(options: Options) -> u8 {
   claim group_log.calls.size <= 1
   claim before group_log(given, _, _, _) { given == options }
   claim before Signals.exit_with_signal(_) { group_log returned _ }
-  claim if succeeds { group_log returned _ }
+  claim if succeeds { group_log returned _ and io.File.close returned _ }
+  claim if succeeds {
+    result == if LogFormat.read failed _ { 1 } else { 0 }
+  }
 
   // No file is changed but the late report, and not until it's known not to be the log.
   claim before create_late_report(path) { open_log(options.log?.path(), path) returned _ }
