@@ -71,8 +71,7 @@ fn any_value(
     :value(:text(text)) => test(Compared { value: text_value(text, reads_times) })
     :value(value) => test(Compared { value })
     :field(name) => any_node(name, scopes, node => {
-      value_of(node, reads_times) is some(value)
-        and test(Compared { value, exact_json: exact_json(node) })
+      test(Compared { value: value_of(node, reads_times), exact_json: exact_json(node) })
     })
   }
 }
@@ -97,7 +96,7 @@ fn objects_in(node: Node) -> List<Node> {
   }
 }
 
-fn value_of(node: Node, reads_times: Bool) -> Value? {
+fn value_of(node: Node, reads_times: Bool) -> Value {
   match node.value() {
     :missing | :null => :null
     :bool(bool) => :bool(bool)
@@ -120,8 +119,7 @@ fn text_value(text: Str, reads_times: Bool) -> Value {
   :text(text)
 }
 
-fn number_value(digits: Str) -> Value? {
+fn number_value(digits: Str) -> Value {
   if digits.to_int() is some(int) { return :int(int) }
-  if decimal.Unbounded.read(digits) is some(exact) { return :decimal(exact) }
-  :float(try digits.to_float())
+  :decimal(decimal.Unbounded.read(digits) else panic("every JSON number is a decimal"))
 }

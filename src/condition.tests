@@ -30,6 +30,13 @@ test "long numbers aren't rounded" {
   expect meets(`{"id":18446744073709551615}`, "id > 18446744073709551614")
 }
 
+test "a number may have any length or exponent" {
+  large = each("1e400", "1E+99999999999999999999", "9".repeat(100_000))
+  small = each("1e-400", "1e-99999999999999999999", "0." + "0".repeat(100_000) + "1")
+  expect meets("\{\"a\":{large},\"b\":{small}}", "a > 1e300 and b > 0 and b < 1e-300")
+  expect meets("\{\"a\":-{large},\"b\":-{small}}", "a < b and b < 0")
+}
+
 test "a missing field is null" {
   event = each(`{}`, `{"error":null}`)
   expect meets(event, `error = null and error != "x"`)
