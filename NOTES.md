@@ -1,7 +1,17 @@
 # Notes
 
 ## Open questions
-None.
+- **Should times be compared more finely than a microsecond?** Finer digits are dropped, so two
+  events in one microsecond keep the order of their lines, even if their nanoseconds say otherwise.
+  No two machines' clocks agree that well. The alternative is nanoseconds throughout, which would
+  show in the records' times and durations too.
+- **Should `--late` refuse a file that isn't empty and isn't an earlier report?** Today it replaces
+  any file that isn't seen to be the log, so `cat log | sessionize --late log` breaks rule 7 and
+  exits with 0. Looking first would stop that, but would refuse some runs that work today.
+- **Is an empty id a user, and are `42` and `42.0` the same one?** Ids are taken as they're written.
+  So all events with `"user":""` are one person's, and a machine that logs `42.0` splits that
+  user's sessions. The alternatives are to skip the first like a missing user, and to compare
+  numbers by value.
 
 ## Rules that must always hold
 1. No event is lost or repeated: each is in exactly one session, or in the late report.
@@ -39,6 +49,7 @@ None.
   but `42.0` is another.
 - An escape that's half a character, such as `\ud800`, is kept in a user's id, and `=` and `in` tell
   it from any other. For order, `contains`, `starts_with` and `like`, it counts as U+FFFD.
+- A log that's a file is read up to the size that it had when the run began.
 - Blank lines are ignored. If a line repeats a name, its last value counts.
 - In a condition, a comparison with a null or between types is false, apart from `= null`. So
   `a = b` is false if both are missing, and `a != b` is true.
