@@ -1,6 +1,6 @@
 #!/usr/bin/env python3
-"""Stops the built program while it's waiting for a slow reader. The events that it had read must all
-come out, each once."""
+"""Stops the built program while it's waiting for a slow reader. The events that it had read must
+all come out, each once."""
 import json
 import os
 import signal
