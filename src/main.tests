@@ -168,6 +168,34 @@ test "the late report never replaces the log" with scenarios {
   })
 }
 
+fn not_a_report(name: Str) -> CommandResult {
+  message = "--late: \"{name}\" isn't an earlier report, so remove it or choose another"
+  CommandResult { exit_code: 2, stderr: "sessionize: {message}\n" }
+}
+
+test "the late report doesn't replace a log that's piped in" with scenarios {
+  with_tool(() => {
+    log = lines([
+      `{"time":100,"user":"ann","event":"login"}`,
+      `{"time":10,"user":"bob","event":"view"}`,
+      `{"time":120,"user":"ann","event":"logout"}`,
+    ])
+    write_file("app.jsonl", log)
+    expect run_command("{usual} --late app.jsonl", input: log) == not_a_report("app.jsonl")
+    expect read_file("app.jsonl") == log
+  })
+}
+
+test "the late report doesn't replace another day's log" with scenarios {
+  with_tool(() => {
+    monday = lines([`{"line":12,"user":"ann","time":10,"event":"login"}`])
+    write_file("mon.jsonl", monday)
+    write_file("tue.jsonl", lines([`{"line":40,"user":"ann","time":86410,"event":"login"}`]))
+    expect run_command("{usual} --late mon.jsonl tue.jsonl") == not_a_report("mon.jsonl")
+    expect read_file("mon.jsonl") == monday
+  })
+}
+
 test "a signal ends the log, and what was read is still written" with scenarios {
   with_tool(() => {
     process = start_command(usual)
