@@ -247,6 +247,15 @@ fn open_log(path: Path?, late_path: Path) -> io.Reader {
   io.reader_or_stdin(path)
 }
 
+// Whether what has been read of a file shows that it's empty or an earlier report.
+spec fn was_seen_to_be_replaceable(path: Path) -> Bool {
+  every contents: List<u8> {
+    if io.holds(path.display(), contents) {
+      contents.is_empty() or records.starts_late_report(contents[..contents.find_or_end('\n')])
+    }
+  }
+}
+
 // If standard error goes to the report's file, the report is written through it too. Opened twice,
 // the file would have a position for each, and the messages would land on top of the records.
 fn create_late_report(path: Path) -> io.File {
@@ -254,6 +263,14 @@ fn create_late_report(path: Path) -> io.File {
     created.bytes == path.bytes or created.bytes == "/dev/stderr".bytes
   }
 
+  // No regular file is emptied that has anything in it but an earlier report.
+  claim before file_changes.create(created) {
+    created.bytes == "/dev/stderr".bytes
+      or (any io.stat(seen) returned stat { seen.bytes == path.bytes and stat?.kind != :file })
+      or was_seen_to_be_replaceable(path)
+  }
+
+  claim file_changes.create.calls.size <= 1
   claim never uses files except [files.read, file_changes.create]
 
   is_stderr = is_one_file(io.stat(path), io.stat("/dev/stderr"))

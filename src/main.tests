@@ -1,8 +1,9 @@
 // These tests run the real main on a simulated machine.
+import file_details
 import json
 import unix
 import server/scenarios {
-  CommandResult, becomes_true, read_file, run_command, start_command, write_file,
+  CommandResult, becomes_true, read_file, read_file_bytes, run_command, start_command, write_file,
 }
 
 const conditions = `--start 'event = "login"' --end 'event = "logout"'`
@@ -193,6 +194,109 @@ test "the late report doesn't replace another day's log" with scenarios {
     write_file("tue.jsonl", lines([`{"line":40,"user":"ann","time":86410,"event":"login"}`]))
     expect run_command("{usual} --late mon.jsonl tue.jsonl") == not_a_report("mon.jsonl")
     expect read_file("mon.jsonl") == monday
+  })
+}
+
+// Runs the tool with these contents in the file "late", and checks all that becomes of them.
+fn expect_replaced_if(is_replaced: Bool, contents: [u8], name: Str = "late") {
+  write_file("late", contents)
+  result = run_command("{usual} --late {name} log")
+  if is_replaced {
+    expect result.exit_code == 0 and result.stdout == ann_session() + bob_session()
+    expect read_file("late") == late_record()
+  } else {
+    expect result == not_a_report(name)
+    expect read_file_bytes("late") == copy contents
+  }
+}
+
+fn object_of(names: [Text]) -> Text { "\{" + names.map(name => "\"{name}\":null").join(",") + "}" }
+
+const six_names: List<Text> = ["behind_line", "behind_seconds", "event", "line", "time", "user"]
+
+test "an object starts a report if it has a late record's members, and no more" with scenarios {
+  with_tool(() => {
+    for chosen in 0..64 {
+      var names = List<Text>()
+      for bit, name in six_names {
+        if ((chosen >> bit) & 1) == 1 { names.push(name) }
+      }
+
+      expect_replaced_if(names == six_names, object_of(names))
+      expect_replaced_if(false, object_of(names + ["level"]))
+      if names.first() is some(repeated) {
+        expect_replaced_if(false, object_of(names + [repeated]))
+      }
+    }
+  })
+}
+
+test "a file's first line alone decides whether it's replaced" with scenarios {
+  with_tool(() => {
+    record = late_record().trim()
+    long = "x".repeat(200_000)
+    first_lines: List<(Text, Bool)> = [
+      (record, true),
+      (" {record.replace(",", " , ")} ", true),
+      (" ".repeat(200_000) + record, true),
+      ("\u{feff}{record}", true),
+      (record.replace("view", long), true),
+      (`sessionize: line 1 was skipped: it has no "user"`, true),
+      ("sessionize: ", true),
+      ("sessionize: {long}", true),
+      (login, false),
+      (ann_session().trim(), false),
+      (record[..record.size - 1], false),
+      (record + record, false),
+      (record + " ".repeat(200_000) + "x", false),
+      ("[{record}]", false),
+      (record.replace("line", "Line"), false),
+      ("sessionize:", false),
+      (" sessionize: ", false),
+      (long, false),
+      (" ", false),
+      ("\u{feff}", false),
+    ]
+
+    rest = each("", "\n", "\r\n", "\n{login}\n", "\n{record}\n")
+    for (first, is_report) in first_lines { expect_replaced_if(is_report, first + rest) }
+    expect_replaced_if(rest.is_empty(), rest)
+  })
+}
+
+test "a file of any other bytes is left as it was" (contents: List<u8>) with scenarios {
+  with_tool(() => {
+    expect_replaced_if(contents.is_empty() or contents.starts_with("sessionize: "), contents)
+  })
+}
+
+test "a run can replace the last one's report, whatever its first event was" with scenarios {
+  with_tool(() => {
+    fields = each(`"a":1,"a":2`, `"\ud800":1e999`, `"a":` + "[".repeat(20_000) + "]".repeat(20_000))
+    _ = run_command(usual, input: lines([logout, `{"time":1,"user":"\udce9",` + fields + "}"]))
+    report = read_file("late") else ""
+    expect report.contains(fields)
+    expect_replaced_if(true, report)
+  })
+}
+
+test "a link is judged by what it leads to" with scenarios {
+  with_tool(() => {
+    file_details.make_symlink("late", "link")
+    expect_replaced_if(false, sample_log(), "link")
+    expect_replaced_if(true, late_record(), "link")
+  })
+}
+
+test "a file that can't be read isn't replaced" with scenarios {
+  with_tool(() => {
+    contents = each("", late_record(), sample_log())
+    write_file("late", contents)
+    file_details.chmod("late", 0o200)
+    message = `--late: can't read "late": permission denied, so remove it or choose another`
+    expect run_command("{usual} log")
+      == CommandResult { exit_code: 2, stderr: "sessionize: {message}\n" }
+    expect read_file("late") == contents
   })
 }
 

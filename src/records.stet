@@ -29,6 +29,23 @@ pub fn late_line(late: Late) -> Text {
   record.finish() + "\n"
 }
 
+const late_names: List<Text> = ["line", "user", "time", "behind_seconds", "behind_line", "event"]
+
+// A report that was shared with standard error may begin with a message.
+pub fn starts_late_report(first_line: [u8]) -> Bool {
+  first_line.starts_with("sessionize: ") or is_late_record(first_line)
+}
+
+fn is_late_record(line: [u8]) -> Bool {
+  // The event in a record may repeat a name, and be nested to any depth.
+  options = json.Options { allow_duplicates: true, keep_deeper_raw: true }
+  document = json.parse_with(line, options) catch _ { return false }
+  root = document.root()
+  root.as_object() is some(members)
+    and members.count() == late_names.size
+    and late_names.all(name => root.get(name) is not none)
+}
+
 fn seconds(duration: Duration) -> Text {
   decimal.text(duration.micros(), 6).without_trailing_zeros()
 }
