@@ -5,9 +5,6 @@
   events in one microsecond keep the order of their lines, even if their nanoseconds say otherwise.
   No two machines' clocks agree that well. The alternative is nanoseconds throughout, which would
   show in the records' times and durations too.
-- **Should `--late` refuse a file that isn't empty and isn't an earlier report?** Today it replaces
-  any file that isn't seen to be the log, so `cat log | sessionize --late log` breaks rule 7 and
-  exits with 0. Looking first would stop that, but would refuse some runs that work today.
 - **Is an empty id a user, and are `42` and `42.0` the same one?** Ids are taken as they're written.
   So all events with `"user":""` are one person's, and a machine that logs `42.0` splits that
   user's sessions. The alternatives are to skip the first like a missing user, and to compare
@@ -21,11 +18,13 @@
    condition is the first.
 5. An event is late only if it's further behind than the skew allows, and then it always is.
 6. A sitting is never cut in two without cause, and the reason given for its end is true.
-7. The log that's being read is never overwritten.
+7. The log that's being read is never overwritten, unless it's behind a pipe and rule 10 allows it.
 8. `a != b` and `not a = b` give the same sessions, whatever the fields are and whatever the event
    holds. So do `not in`, `not like`, `not contains` and `not starts_with`, and `not` before their
    plain forms.
 9. In a condition, a missing field is null, however deep it is.
+10. `--late` never empties or overwrites a file that has anything in it, unless that's an earlier
+    report. The file that standard error goes to is the shell's to open, and isn't looked into.
 
 ## Other rules
 - An event whose user has no open session opens one, even if it doesn't meet the start condition.
@@ -75,3 +74,6 @@
   It also refuses if standard error is the log, and then exits with 2 and no message.
 - If standard error is the late report's file, the records and the messages share it, and it's
   emptied only if the shell did that.
+- A `--late` file that can't be read is refused even if it's empty.
+- A first line that repeats one of a late record's six names isn't a report's. The names may be in
+  any order and have any values, and a byte-order mark may come before the object.

@@ -2,6 +2,7 @@
 import cli
 import file_changes
 import io
+import json
 import sockets
 import system
 import tasks
@@ -256,6 +257,34 @@ spec fn was_seen_to_be_replaceable(path: Path) -> Bool {
   }
 }
 
+// Whether a regular file is empty or an earlier report.
+fn is_replaceable(path: Path) -> Bool {
+  claim if succeeds and result { was_seen_to_be_replaceable(path) }
+  claim never uses files except [files.read]
+
+  var file = io.reader(path), searched = 0
+  if file.fill(4096) == 0 { return true }
+
+  // Some other kind of file may be one huge line, which needn't be read.
+  if not records.may_start_late_report(file.buffered()) { return false }
+  while not file.buffered()[searched..].has('\n') {
+    invariant file.name == path.display() and file.end == system.no_limit and file.position() == 0
+    invariant every contents: List<u8> {
+      if io.holds(path.display(), contents) { file.buffered().is_prefix_of(contents) }
+    }
+
+    searched = file.buffered().size
+    if searched > json.max_size { return false }  // It's too long to parse.
+    if file.fill(searched + 1) == searched { break }
+  }
+
+  records.starts_late_report(file.buffered().cut('\n').0)
+}
+
+fn late_path_refused(problem: Str) -> Failure {
+  :bad_option("--late: {problem}, so remove it or choose another")
+}
+
 // If standard error goes to the report's file, the report is written through it too. Opened twice,
 // the file would have a position for each, and the messages would land on top of the records.
 fn create_late_report(path: Path) -> io.File {
@@ -273,8 +302,16 @@ fn create_late_report(path: Path) -> io.File {
   claim file_changes.create.calls.size <= 1
   claim never uses files except [files.read, file_changes.create]
 
-  is_stderr = is_one_file(io.stat(path), io.stat("/dev/stderr"))
-  file_changes.create(if is_stderr { "/dev/stderr" } else { path })
+  existing = io.stat(path)
+  if is_one_file(existing, io.stat("/dev/stderr")) { return file_changes.create("/dev/stderr") }
+  if existing?.kind == :file {
+    may_replace = is_replaceable(path) catch e { fail late_path_refused("can't read {e}") }
+    if not may_replace {
+      fail late_path_refused("{json.quote(path.display())} isn't an earlier report")
+    }
+  }
+
+  file_changes.create(path)
 }
 
 // Returns 1 if any line was skipped, and otherwise 0.
@@ -305,7 +342,9 @@ fn sessionize(options: Options) -> u8 {
     fail Failure.read_failed("{e}")
   }
 
-  late_report = create_late_report(options.late.path()) catch e { fail late_report_failure(e) }
+  late_report = create_late_report(options.late.path()) catch io.Error(e) {
+    fail late_report_failure(e)
+  }
 
   // A failure is carried out as a value, since a signal would otherwise replace its exit code.
   var skipped_count = 0

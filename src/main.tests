@@ -56,7 +56,7 @@ test "sessions are printed, and late events go in the report" with scenarios {
 
 test "an empty log leaves an empty report in place of the last one" with scenarios {
   with_tool(() => {
-    write_file("late", "from the last run\n")
+    write_file("late", late_record())
     expect run_command(usual) == CommandResult {}
     expect read_file("late") == ""
   })
@@ -131,7 +131,7 @@ test "records are written while the log is still open" with scenarios {
 
 test "a mistake on the command line leaves the last report alone" with scenarios {
   with_tool(() => {
-    write_file("late", "from the last run\n")
+    write_file("late", late_record())
     (mistake, message) = each(
       ("missing", `"missing": no such file or folder`),
       ("--end 'event ='", "--end: expected a name or a value"),
@@ -141,7 +141,7 @@ test "a mistake on the command line leaves the last report alone" with scenarios
 
     result = run_command("{usual} {mistake}")
     expect result.exit_code == 2 and result.stdout == "" and result.stderr.contains(message)
-    expect read_file("late") == "from the last run\n"
+    expect read_file("late") == late_record()
   })
 }
 
@@ -293,7 +293,7 @@ test "a file that can't be read isn't replaced" with scenarios {
     contents = each("", late_record(), sample_log())
     write_file("late", contents)
     file_details.chmod("late", 0o200)
-    message = `--late: can't read "late": permission denied, so remove it or choose another`
+    message = `--late: can't read "late": access is denied, so remove it or choose another`
     expect run_command("{usual} log")
       == CommandResult { exit_code: 2, stderr: "sessionize: {message}\n" }
     expect read_file("late") == contents

@@ -36,6 +36,12 @@ pub fn starts_late_report(first_line: [u8]) -> Bool {
   first_line.starts_with("sessionize: ") or is_late_record(first_line)
 }
 
+// Returns false if no line that begins like this starts a report, however it goes on.
+pub fn may_start_late_report(start: [u8]) -> Bool {
+  text = (start.strip_prefix("\u{feff}") else start).trim_start()
+  text.is_empty() or text.starts_with("\{") or starts_late_report(start)
+}
+
 fn is_late_record(line: [u8]) -> Bool {
   // The event in a record may repeat a name, and be nested to any depth.
   options = json.Options { allow_duplicates: true, keep_deeper_raw: true }

@@ -60,6 +60,32 @@ cmp log original
 expect_exit 0 sessionize --late late < log > redirected
 diff sessions redirected
 
+# A log is never taken for a report, whether it's behind a pipe, a link or a descriptor.
+cat log | expect_exit 2 sessionize --late log
+expect_text err '"log" isn'\''t an earlier report, so remove it or choose another'
+expect_exit 2 sessionize --late soft_link original
+expect_exit 2 sessionize --late /dev/fd/3 original 3>> log
+cmp log original
+
+# What isn't a regular file isn't looked into, and nor is standard error's file.
+mkfifo pipe
+timeout 10 cat pipe > from_pipe &
+expect_exit 0 sessionize --late pipe log > /dev/null
+wait
+cmp late from_pipe
+expect_exit 0 sessionize --late /dev/fd/3 log > /dev/null 3> from_descriptor
+cmp late from_descriptor
+echo 'from another program' > messages
+sessionize --late messages log > /dev/null 2>> messages
+expect_text messages 'from another program'
+expect_text messages '"behind_line":2'
+
+# A report that begins with a message is replaced by the next run.
+{ echo oops; cat original; } | expect_exit 1 sessionize --late err > /dev/null
+mv err shared
+expect_exit 0 sessionize --late shared log > /dev/null
+cmp late shared
+
 # A folder that's given as the log doesn't cost the last run's report.
 mkdir folder
 expect_exit 2 sessionize --late late folder
