@@ -551,3 +551,80 @@ test "in a condition, each id is equal to itself and to no other" {
     }
   }
 }
+
+// The record of a session that begins and ends in the first minute of 1970.
+fn record_of(user: Str, start: Int, end: Int, reasons: (Str, Str), events: [Str]) -> Text {
+  minute = "1970-01-01T00:00"
+  "\{\"user\":\"{user}\","
+    + "\"start\":\"{minute}:{start.zero_pad(2)}.000Z\",\"end\":\"{minute}:{end.zero_pad(2)}.000Z\","
+    + "\"duration_seconds\":{end - start},"
+    + "\"start_reason\":\"{reasons.0}\",\"end_reason\":\"{reasons.1}\","
+    + "\"event_count\":{events.size},\"events\":[{events.join(",")}]}\n"
+}
+
+const login_to_logout = ("start_condition", "end_condition")
+const left_open = ("activity", "end_of_input")
+
+test "a whole number is one user, however it's written" with scenarios {
+  with_tool(() => {
+    write_file("late", "sessionize: line 1 was skipped: it has no \"user\"\n")
+    log = [
+      `{"time":10,"user":42,"event":"login"}`,
+      `{"time":11,"user":42.0}`,
+      `{"time":12,"user":"42.0"}`,
+      `{"time":13,"user":4.2e1}`,
+      `{"time":14,"user":42.5}`,
+      `{"time":15,"user":"42"}`,
+      `{"time":16,"user":420e-1,"event":"logout"}`,
+    ]
+    expect run_command(usual, input: lines(log)) == CommandResult {
+      stdout: record_of("42", 10, 16, login_to_logout, [log[0], log[1], log[3], log[5], log[6]])
+        + record_of("42.0", 12, 12, left_open, [log[2]])
+        + record_of("42.5", 14, 14, left_open, [log[4]]),
+    }
+  })
+}
+
+test "a numeric id isn't rounded, and its plain digits order the sessions" with scenarios {
+  with_tool(() => {
+    write_file("late", "")
+    log = [
+      `{"time":10,"user":9007199254740993.0}`,
+      `{"time":10,"user":9007199254740992}`,
+      `{"time":10,"user":9007199254740993}`,
+      `{"time":10,"user":1.2345678E7}`,
+      `{"time":10,"user":12345678}`,
+      `{"time":10,"user":-0}`,
+      `{"time":10,"user":0.0}`,
+      `{"time":10,"user":1e400}`,
+    ]
+    expect run_command(usual, input: lines(log)) == CommandResult {
+      stdout: record_of("0", 10, 10, left_open, [log[5], log[6]])
+        + record_of("12345678", 10, 10, left_open, [log[3], log[4]])
+        + record_of("1e400", 10, 10, left_open, [log[7]])
+        + record_of("9007199254740992", 10, 10, left_open, [log[1]])
+        + record_of("9007199254740993", 10, 10, left_open, [log[0], log[2]]),
+    }
+  })
+}
+
+test "a late record has the plain digits, and the event as it was written" with scenarios {
+  with_tool(() => {
+    write_file("late", late_record())
+    log = lines([`{"time":200,"user":"cy"}`, `{"time":30,"user":7.0}`])
+    expect run_command(usual, input: log).exit_code == 0
+    record = `{"line":2,"user":"7","time":"1970-01-01T00:00:30.000Z","behind_seconds":170,`
+      + `"behind_line":1,"event":{"time":30,"user":7.0}}`
+    expect read_file("late") == lines([record])
+    expect run_command("{usual} --late second late")
+      == CommandResult { stdout: record_of("7", 30, 30, left_open, [record]) }
+  })
+}
+
+test "a condition still tells a number from a text, though they're one user" with scenarios {
+  with_tool(() => {
+    // These come after the helper's own user, so they're the ones that count.
+    expect sessions_of("false", `user = "42"`, [`"user":42.0`, `"user":42`, `"user":"42"`])
+      == ["activity [10, 20, 30] end_condition"]
+  })
+}
