@@ -62,6 +62,82 @@ test "a user is read without its escapes, and otherwise as it's spelled" {
     == [`"a"`, `"A"`, `" a"`, `"42.0"`, `"18446744073709551617"`, `"\ud800"`]
 }
 
+fn user_of(id: Str) -> User { read(`{"time":0,"user":` + id + "}").user }
+
+// Ways to write `digits` times 10 to the `power`: with zeros added at either end, the point in each
+// place, and whatever exponent keeps the value.
+fn spellings(digits: Str, power: Int) -> List<Text> {
+  var all = List<Text>()
+  for zero_count in [0, 1, max(power, 0), 40] {
+    padded = digits + "0".repeat(zero_count)
+    for point in [-40, -1, 0, 1, digits.size, padded.size] {
+      whole = if point > 0 { padded[..point] } else { "0" }
+      fraction = "0".repeat(max(-point, 0)) + padded[max(point, 0)..]
+      number = if fraction.is_empty() { "{whole}" } else { "{whole}.{fraction}" }
+      exponent = power - zero_count + fraction.size
+      all.extend([
+        "{number}e{exponent}",
+        "{number}E{if exponent < 0 { "-" } else { "+" }}0{exponent.abs()}",
+      ])
+      if exponent == 0 { all.push(number) }
+    }
+  }
+
+  all
+}
+
+// No two choices of a sign, digits and a power have the same value. Neighbors here are the same
+// float, or the same in 64 bits.
+const id_digits: List<Text> = [
+  "1",
+  "42",
+  "402",
+  "9007199254740992",
+  "9007199254740993",
+  "18446744073709551617",
+  "999999999999999999999999999998",
+  "999999999999999999999999999999",
+  "1000000000000000000000000000001",
+]
+
+test "numeric ids with one whole value are one user, and those with different values never are" {
+  var values = Map<Text, Text>()
+  for sign in ["", "-"] {
+    for digits in id_digits {
+      for power in -3..=31 {
+        value = "{sign}{digits}e{power}"
+        has_plain_digits = power >= 0 and digits.size + power <= 30
+        for spelling in spellings(digits, power) {
+          id = sign + spelling
+          user = user_of(id)
+          expected = if has_plain_digits { sign + digits + "0".repeat(power) } else { id }
+          expect (id, user) == (id, User(expected))
+          expect values.get_or_insert(user.json, value) == value
+          expect user_of("\"{id}\"") == User(id)
+        }
+      }
+    }
+  }
+}
+
+test "any Int is the user with its digits, however it's written" (id: Int) {
+  if id == 0 { return }  // JSON has no 00, so zero has its own test.
+  digits = "{id}".trim_prefix("-")
+  for spelling in spellings(digits, 0) {
+    expect user_of(if id < 0 { "-{spelling}" } else { spelling }) == User("{id}")
+  }
+}
+
+test "zero is one user, with any sign and any exponent" {
+  exponent = each("", "e0", "E-5", "e400", "e99999999999999999999", "e-99999999999999999999")
+  expect user_of(each("", "-") + each("0", "0.0", "0.000") + exponent) == User("0")
+}
+
+test "a number with a huge exponent stays as it's written" {
+  id = each("1e400", "1e99999999999999999999", "1e99999999999999999998", "1e-99999999999999999999")
+  expect user_of(id) == User(id)
+}
+
 test "a dotted field is one name, or a path through objects" {
   dotted = LogFormat { ..plain_format(), user_field: "user.id" }
   line = each(`{"time":0,"user":{"id":"ann"}}`, `{"time":0,"user.id":"ann"}`)
