@@ -5,10 +5,8 @@
   events in one microsecond keep the order of their lines, even if their nanoseconds say otherwise.
   No two machines' clocks agree that well. The alternative is nanoseconds throughout, which would
   show in the records' times and durations too.
-- **Is an empty id a user, and are `42` and `42.0` the same one?** Ids are taken as they're written.
-  So all events with `"user":""` are one person's, and a machine that logs `42.0` splits that
-  user's sessions. The alternatives are to skip the first like a missing user, and to compare
-  numbers by value.
+- **Is an empty id a user?** All events with `"user":""` are one person's. The alternative is to skip
+  them like a missing user.
 
 ## Rules that must always hold
 1. No event is lost or repeated: each is in exactly one session, or in the late report.
@@ -25,6 +23,8 @@
 9. In a condition, a missing field is null, however deep it is.
 10. `--late` never empties or overwrites a file that has anything in it, unless that's an earlier
     report. The file that standard error goes to is the shell's to open, and isn't looked into.
+11. Two numeric ids with the same whole value, up to 30 digits, are one user. Two with different
+    values never are.
 
 ## Other rules
 - An event whose user has no open session opens one, even if it doesn't meet the start condition.
@@ -44,8 +44,8 @@
 - A session's duration runs from its first event to its last, and leaves out the idle time after it.
 - An event that meets both conditions is a session by itself.
 - A late event has no effect on any session, even if it meets a condition.
-- A user is a text or a number, and is written as a text. So `42` and `"42"` are one user,
-  but `42.0` is another.
+- A user is written as a text, and users are ordered as texts, so `10` comes before `9`. A number's
+  sign isn't one of its 30 digits.
 - An escape that's half a character, such as `\ud800`, is kept in a user's id, and `=` and `in` tell
   it from any other. For order, `contains`, `starts_with` and `like`, it counts as U+FFFD.
 - A log that's a file is read up to the size that it had when the run began.

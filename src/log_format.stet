@@ -74,14 +74,26 @@ fn find(object: Node, path: Str) -> Node {
   node
 }
 
-// Machines may disagree on an id's type, so 42 and "42" are one user.
+// Machines may disagree on an id's type, so 42, 42.0 and "42" are one user.
 fn read_user(node: Node) -> User {
   match node.value() {
     :text(text) => User { text, json: node.json() }
-    :number(digits) => User(digits)
+    :number(number) => User(plain_digits(number) else number)
     :missing | :null => fail NotEvent.no_user
     else => fail NotEvent.bad_user
   }
+}
+
+const max_id_digits = 30
+
+// Writes a whole number with no point or exponent. Returns none if it isn't whole, or is too long.
+fn plain_digits(number: Str) -> Text? {
+  written = try decimal.split(number)
+  (digits, exponent) = written.significant()
+  if digits.is_empty() { return "0" }
+  if exponent < 0 or digits.size + exponent > max_id_digits { return none }
+  sign = if written.is_negative { "-" } else { "" }
+  "{sign}{digits}{"0".repeat(exponent)}"
 }
 
 fn read_time(node: Node, unit: EpochUnit) -> Moment {

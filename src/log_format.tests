@@ -57,9 +57,9 @@ test "milliseconds aren't mistaken for seconds" {
 test "a user may be a number" { expect read(`{"time":0,"user":42}`).user == User("42") }
 
 test "a user is read without its escapes, and otherwise as it's spelled" {
-  users = [`"\u0061"`, `"A"`, `" a"`, "42.0", "18446744073709551617", `"\ud800"`]
+  users = [`"\u0061"`, `"A"`, `" a"`, "42.50", `"042"`, "18446744073709551617", `"\ud800"`]
   expect users.map(user => read(`{"time":0,"user":` + user + "}").user.json)
-    == [`"a"`, `"A"`, `" a"`, `"42.0"`, `"18446744073709551617"`, `"\ud800"`]
+    == [`"a"`, `"A"`, `" a"`, `"42.50"`, `"042"`, `"18446744073709551617"`, `"\ud800"`]
 }
 
 fn user_of(id: Str) -> User { read(`{"time":0,"user":` + id + "}").user }

@@ -623,8 +623,8 @@ test "a late record has the plain digits, and the event as it was written" with 
 
 test "a condition still tells a number from a text, though they're one user" with scenarios {
   with_tool(() => {
-    // These come after the helper's own user, so they're the ones that count.
-    expect sessions_of("false", `user = "42"`, [`"user":42.0`, `"user":42`, `"user":"42"`])
-      == ["activity [10, 20, 30] end_condition"]
+    log = [`{"time":10,"user":42.0}`, `{"time":20,"user":42}`, `{"time":30,"user":"42"}`]
+    expect run_command(usual + ` --end 'user = "42"'`, input: lines(log))
+      == CommandResult { stdout: record_of("42", 10, 30, ("activity", "end_condition"), log) }
   })
 }
