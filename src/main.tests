@@ -628,3 +628,22 @@ test "a condition still tells a number from a text, though they're one user" wit
       == CommandResult { stdout: record_of("42", 10, 30, ("activity", "end_condition"), log) }
   })
 }
+
+test "a visitor with an empty id is skipped, and makes nothing late" with scenarios {
+  with_tool(() => {
+    log = [
+      `{"time":10,"user":"ann","event":"login"}`,
+      `{"time":9000,"user":"","event":"view"}`,
+      `{"time":20,"user":" "}`,
+      `{"time":30,"user":"ann","event":"logout"}`,
+    ]
+    expect run_command("{usual} --idle 30m", input: lines(log)) == CommandResult {
+      exit_code: 1,
+      stdout: record_of("ann", 10, 30, login_to_logout, [log[0], log[3]])
+        + record_of(" ", 20, 20, left_open, [log[2]]),
+      stderr: "sessionize: line 2 was skipped: it has no \"user\"\n",
+    }
+
+    expect read_file("late") == ""
+  })
+}
