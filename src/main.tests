@@ -647,3 +647,57 @@ test "a visitor with an empty id is skipped, and makes nothing late" with scenar
     expect read_file("late") == ""
   })
 }
+
+type Id = ann | space | zero | empty | null | missing
+type Action = login | logout | view
+data Visit { id: Id, action: Action, time: u8? }
+
+// A line with the visit's id between `before` and `after`, which spell the user field.
+fn Visit.line(self, before: Str, after: Str) -> Text {
+  time = if @time is some(seconds) { "\"time\":{seconds}," } else { "" }
+  start = "\{{time}\"event\":\"{@action.name}\""
+  id = match @id {
+    :ann => `"ann"`
+    :space => `" "`
+    :zero => "0"
+    :empty => `""`
+    :null => "null"
+    :missing => return "{start}}"
+  }
+
+  "{start},{before}{id}{after}}"
+}
+
+test "a line with no id has a message and no other effect" (visits: List<Visit>) with scenarios {
+  with_tool(() => {
+    for (field, before, after) in [
+      ("user", `"user":`, ""),
+      ("who.id", `"who.id":`, ""),
+      ("who.id", `"who":{"id":`, "}"),
+    ] {
+      var log = "", events = "", messages = ""
+      for index, visit in visits {
+        line = visit.line(before, after)
+        has_user = visit.id is :ann | :space | :zero
+        is_event = has_user and visit.time is not none
+        log.add("{line}\n")
+        events.add(if is_event { "{line}\n" } else { "\n" })
+        if is_event { continue }
+        absent = if has_user { "time" } else { field }
+        messages.add("sessionize: line {index + 1} was skipped: it has no \"{absent}\"\n")
+      }
+
+      options = "{usual} --user-field {field}"
+      expected = run_command(options, input: events)
+      expected_late = read_file("late")
+      expect expected.exit_code == 0
+      expect run_command(options, input: log) == CommandResult {
+        exit_code: if messages.is_empty() { 0 } else { 1 },
+        stdout: expected.stdout,
+        stderr: messages + expected.stderr,
+      }
+
+      expect read_file("late") == expected_late
+    }
+  })
+}
