@@ -5,8 +5,6 @@
   events in one microsecond keep the order of their lines, even if their nanoseconds say otherwise.
   No two machines' clocks agree that well. The alternative is nanoseconds throughout, which would
   show in the records' times and durations too.
-- **Is an empty id a user?** All events with `"user":""` are one person's. The alternative is to skip
-  them like a missing user.
 
 ## Rules that must always hold
 1. No event is lost or repeated: each is in exactly one session, or in the late report.
@@ -33,7 +31,7 @@
 - Lateness is measured against the newest time so far in the whole stream, from any user. So one
   event dated far in the future makes all that follow it late, and the late report names its line.
 - A line with no user or no time isn't an event. It's reported on standard error, the run goes on,
-  and the exit code is 1.
+  and the exit code is 1. Its time makes nothing late and ends no session.
 - Events with the same time keep the order of their lines. Times are compared to the microsecond.
 - A gap of exactly the idle timeout keeps a session open, and an event that's behind by exactly the
   skew isn't late.

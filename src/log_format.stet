@@ -77,9 +77,9 @@ fn find(object: Node, path: Str) -> Node {
 // Machines may disagree on an id's type, so 42, 42.0 and "42" are one user.
 fn read_user(node: Node) -> User {
   match node.value() {
+    :missing | :null | :text("") => fail NotEvent.no_user
     :text(text) => User { text, json: node.json() }
     :number(number) => User(plain_digits(number) else number)
-    :missing | :null => fail NotEvent.no_user
     else => fail NotEvent.bad_user
   }
 }

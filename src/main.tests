@@ -527,7 +527,7 @@ fn every_id() -> List<(Text, Text)> {
 
 test "each id is one user however it's spelled, and no other id is that user" with scenarios {
   with_tool(() => {
-    ids = every_id()
+    ids = every_id().filter(id => id.0 != `""`)  // That one is no user.
     logins = ids.map(id => "\{\"time\":1,\"event\":\"login\",\"user\":{id.0}}\n")
     logouts = ids.map(id => "\{\"time\":2,\"event\":\"logout\",\"user\":{id.1}}\n")
     again = ids.map(id => "\{\"time\":-9,\"user\":{id.1}}\n")
