@@ -1,10 +1,9 @@
 # Notes
 
 ## Open questions
-- **Should times be compared more finely than a microsecond?** Finer digits are dropped, so two
-  events in one microsecond keep the order of their lines, even if their nanoseconds say otherwise.
-  No two machines' clocks agree that well. The alternative is nanoseconds throughout, which would
-  show in the records' times and durations too.
+- **Should `--late f 2<> f` be refused if `f` has something else in it?** Standard error's file isn't
+  looked into, as the owner asked, and `2<>` writes from its start. So that run overwrites `f`, which
+  is the exception in rule 10. `2>> f` only adds to it, and with `2> f` the shell has emptied it.
 
 ## Rules that must always hold
 1. No event is lost or repeated: each is in exactly one session, or in the late report.
