@@ -1,9 +1,9 @@
 # Notes
 
 ## Open questions
-- **Should `--late f 2<> f` be refused if `f` has something else in it?** Standard error's file isn't
-  looked into, as the owner asked, and `2<>` writes from its start. So that run overwrites `f`, which
-  is the exception in rule 10. `2>> f` only adds to it, and with `2> f` the shell has emptied it.
+- **Should `--late f 2<> f` be refused if `f` has something else in it?** Standard error's file
+  isn't looked into, as the owner asked, and `2<>` writes from its start. So that run overwrites
+  `f`, which is the exception in rule 10. `2>> f` only adds to it, and `2> f` has emptied it.
 
 ## Rules that must always hold
 1. No event is lost or repeated: each is in exactly one session, or in the late report.

@@ -184,6 +184,15 @@ test "the late report doesn't replace a log that's piped in" with scenarios {
     write_file("app.jsonl", log)
     expect run_command("{usual} --late app.jsonl", input: log) == not_a_report("app.jsonl")
     expect read_file("app.jsonl") == log
+
+    // The log is still good for a run with another report.
+    expect run_command("{usual} app.jsonl") == CommandResult {
+      stdout: `{"user":"ann","start":"1970-01-01T00:01:40.000Z","end":"1970-01-01T00:02:00.000Z",`
+        + `"duration_seconds":20,"start_reason":"start_condition","end_reason":"end_condition",`
+        + `"event_count":2,"events":[`
+        + "{log.lines()[0]},{log.lines()[2]}]}\n",
+      stderr: "sessionize: 1 late event; at worst, line 2 was 90s behind line 1\n",
+    }
   })
 }
 
