@@ -1,17 +1,18 @@
 # Notes
 
 ## Open questions
-- **Should `--late f 2<> f` be refused if `f` has something else in it?** Standard error's file
-  isn't looked into, as the owner asked, and `2<>` writes from its start. So that run overwrites
-  `f`, which is the exception in rule 10. `2>> f` only adds to it, and `2> f` has emptied it.
+None.
 
 ## Rules that must always hold
-1. No event is lost or repeated: each is in exactly one session, or in the late report.
-2. A session has one user's events, in timestamp order.
+1. No event is lost or repeated, however wrong the clocks are: each is in exactly one session, or in
+   the late report.
+2. A session has one user's events, in timestamp order. In every rule, an event's time is the one
+   that it has after any `--shift`.
 3. No gap between consecutive events of a session is longer than the idle timeout.
 4. An event that meets the end condition is the last of its session, and one that meets the start
    condition is the first.
-5. An event is late only if it's further behind than the skew allows, and then it always is.
+5. An event is late only if `--quorum` different clocks have each given an earlier line that's more
+   than the skew ahead of it, and then it always is.
 6. A sitting is never cut in two without cause, and the reason given for its end is true.
 7. The log that's being read is never overwritten, unless it's behind a pipe and rule 10 allows it.
 8. `a != b` and `not a = b` give the same sessions, whatever the fields are and whatever the event
@@ -27,17 +28,29 @@
 - An event whose user has no open session opens one, even if it doesn't meet the start condition.
   That session's `start_reason` is `activity`.
 - A start event ends its user's open session, with the reason `restart`, and opens the next.
-- Lateness is measured against the newest time so far in the whole stream, from any user. So one
-  event dated far in the future makes all that follow it late, and the late report names its line.
+- Clocks are ranked by the newest time that each has given, and a tie goes to the earlier line. The
+  `--quorum`th clock's is the log's time. Lateness is measured from that, and the late report names
+  the line where that clock first gave it.
+- Until that many clocks have been seen, nothing is late and no session is written. If a log with
+  events ends that way, a message says so.
+- A user's last session times out only if the log's time is more than `--idle` past it. An earlier
+  one also does if the user's next event is, even if that's ahead of the log's time.
+- A clock is read as a user is. Events with no usable value there share the clock `""`.
+- `--shift` names a clock as the messages do, without the quotes and escapes. So `7=1s` shifts the
+  number `7.0`, and `7.0=1s` only the text `"7.0"`. A minus sign covers all of the time after it.
+- A line is skipped if its time is outside the years 0 to 9999, either as it's logged or once it's
+  shifted.
 - A line with no user or no time isn't an event. It's reported on standard error, the run goes on,
-  and the exit code is 1. Its time makes nothing late and ends no session.
+  and the exit code is 1. Its time makes nothing late and ends no session, and its clock isn't
+  counted.
 - Events with the same time keep the order of their lines. Times are compared to the microsecond.
 - A gap of exactly the idle timeout keeps a session open, and an event that's behind by exactly the
   skew isn't late.
 - Only the log's times count, never the clock. So on a live stream, an idle session is written when
-  a later event shows that it has timed out.
-- Sessions are written in the order in which they end. Those that time out together, or are open
-  when the log ends, go by the time of their last event, and then by user.
+  the log's time shows that it has timed out.
+- Sessions are written in the order in which they end. A timeout falls `--idle` after the last
+  event, and all with `end_of_input` come last. Those that time out together, or end with the input,
+  go by the time of their last event, and then by user.
 - A session's duration runs from its first event to its last, and leaves out the idle time after it.
 - An event that meets both conditions is a session by itself.
 - A late event has no effect on any session, even if it meets a condition.
@@ -61,6 +74,9 @@
 - A date is compared with a time as midnight in UTC. Two texts are compared as texts, even if both
   hold times.
 - If any events were late, one line on standard error counts them and names the furthest behind.
+- If an event that wasn't late was more than the skew behind an earlier line, the last closing
+  message names the furthest behind, and the clock that was ahead of it, even if that's its own.
+  Only an error that fails the run, such as a read error, is reported after that.
 - SIGINT, SIGTERM, SIGHUP or a read error ends the log there. What was read is written, and the tool
   then ends by that signal, or with 2. It waits for a slow reader however many signals come, except
   that a second Ctrl-C ends it at once, and loses what's left.
