@@ -18,6 +18,7 @@ pub table EpochUnit | exponent: Int {
 pub data LogFormat {
   user_field: Text,
   time_field: Text,
+  clock_field: Text? = none,  // With none, each user is a clock.
   epoch_unit: EpochUnit,
   start: Condition,
   end: Condition,
@@ -57,6 +58,7 @@ pub fn LogFormat.read(self, line: Int, bytes: [u8]) -> Event {
     is_start: @start.is_met_by(root),
     is_end: @end.is_met_by(root),
     json: root.json(),
+    named_clock: @clock_field.map(field => Frozen.of(read_clock(find(root, field)))),
   }
 }
 
@@ -82,6 +84,12 @@ fn read_user(node: Node) -> User {
     :number(number) => User(plain_digits(number) else number)
     else => fail NotEvent.bad_user
   }
+}
+
+// Events that don't say whose clock stamped them share the one with an empty name.
+fn read_clock(node: Node) -> Text {
+  id = read_user(node) catch _ { return `""` }
+  id.json
 }
 
 const max_id_digits = 30

@@ -144,6 +144,27 @@ test "a dotted field is one name, or a path through objects" {
   expect dotted.read(1, line).user == User("ann")
 }
 
+test "by default, each user is a clock" {
+  expect read(`{"time":0,"user":7.0,"host":"web1"}`).clock() == `"7"`
+}
+
+fn host_format() -> LogFormat { LogFormat { ..plain_format(), clock_field: "host.id" } }
+
+fn from_host(id: Str, time: Str = "0") -> Text {
+  `{"time":` + time + `,"user":"ann","host":{"id":` + id + "}}"
+}
+
+test "a clock is found and read as a user is" {
+  id = each("7", "7.0", `"7"`, `"7.0"`, "7.50", `"\u0061"`, `" "`, `"\ud800"`, `"\ud801"`)
+  line = each(from_host(id), `{"time":0,"user":"ann","host.id":` + id + "}")
+  expect host_format().read(1, line).clock() == user_of(id).json
+}
+
+test "events with no usable clock share one, and aren't skipped" {
+  line = each(`{"time":0,"user":"ann"}`, from_host(each("null", `""`, "true", "[7]", "\{}")))
+  expect host_format().read(1, line).clock() == `""`
+}
+
 test "a repeated name has its last value" {
   expect read(`{"time":0,"user":"ann","user":"bob"}`).user == User("bob")
 }
