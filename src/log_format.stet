@@ -18,14 +18,22 @@ pub table EpochUnit | exponent: Int {
 pub data LogFormat {
   user_field: Text,
   time_field: Text,
-  clock_field: Text? = none,  // With none, each user is a clock.
+  clock_field: Text? = none,            // With none, each user is a clock.
+  shifts: Map<Text, Duration> = Map(),  // What to add to the times that each clock gives.
   epoch_unit: EpochUnit,
   start: Condition,
   end: Condition,
 }
 
 // Why a line isn't an event.
-pub type NotEvent = not_json | not_object | no_user | bad_user | no_time | bad_time
+pub type NotEvent =
+  | not_json
+  | not_object
+  | no_user
+  | bad_user
+  | no_time
+  | bad_time
+  | shifted_too_far
 
 pub fn LogFormat.describe(self, problem: NotEvent) -> Text {
   user = json.quote(@user_field)
@@ -38,6 +46,7 @@ pub fn LogFormat.describe(self, problem: NotEvent) -> Text {
     :no_time => "it has no {time_field}"
     :bad_time =>
       "its {time_field} isn't a time such as 2027-01-07T09:30:00Z, or {@epoch_unit.name} since 1970"
+    :shifted_too_far => "--shift moves its {time_field} outside the years 0 to 9999"
   }
 }
 
@@ -51,7 +60,7 @@ pub fn LogFormat.read(self, line: Int, bytes: [u8]) -> Event {
   document = json.parse_with(bytes, json_options) catch _ { fail NotEvent.not_json }
   root = document.root()
   if root.value() is not :object(_) { fail NotEvent.not_object }
-  Event {
+  var event = Event {
     line,
     user: read_user(find(root, @user_field)),
     time: read_time(find(root, @time_field), @epoch_unit),
@@ -60,6 +69,13 @@ pub fn LogFormat.read(self, line: Int, bytes: [u8]) -> Event {
     json: root.json(),
     named_clock: @clock_field.map(field => Frozen.of(read_clock(find(root, field)))),
   }
+
+  if @shifts.get(event.clock()) is some(amount) {
+    event.time += amount
+    if not is_in_range(event.time) { fail NotEvent.shifted_too_far }
+  }
+
+  event
 }
 
 // A JSON object that's cut short isn't JSON, so this tells whether all of a line's event is there.
@@ -122,5 +138,8 @@ fn epoch_time(number: Str, unit: EpochUnit) -> Moment? {
   if size > 18 { return none }
   micros = try digits.first_bytes(size).pad_end(size, '0').to_int()
   moment = try Moment.checked_from_micros(if written.is_negative { -micros } else { micros })
-  if time.min_millis <= moment.ms() <= time.max_millis { moment } else { none }
+  if is_in_range(moment) { moment } else { none }
 }
+
+// Whether it's in the years 0 to 9999, which are all that a record can give.
+fn is_in_range(moment: Moment) -> Bool { time.min_millis <= moment.ms() <= time.max_millis }

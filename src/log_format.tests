@@ -165,6 +165,45 @@ test "events with no usable clock share one, and aren't skipped" {
   expect host_format().read(1, line).clock() == `""`
 }
 
+fn shifting(clock: Str, amount: Duration) -> LogFormat {
+  LogFormat { ..host_format(), shifts: Map.of_pairs([(json.quote(clock), amount)]) }
+}
+
+test "a shift changes the time of its clock's events, and nothing else" {
+  format = shifting("web8", -90s)
+  line = from_host(`"web8"`, each("100", `"1970-01-01T00:01:40Z"`))
+  expect format.read(1, line)
+    == Event { ..host_format().read(1, line), time: Moment.from_seconds(10) }
+
+  other = from_host(each(`"WEB8"`, `"web8 "`, `"web"`, "null"))
+  expect format.read(1, other) == host_format().read(1, other)
+}
+
+test "a shift finds its clock however the log spells it" {
+  for code in List.filled_by(0x100, code => code) + [0x2028, 0x2029, 0xfeff, 0xfffd] {
+    name = Char.of(u32(code)) else panic("not a character")
+    line = from_host("\"\\u{code.hex(4)}\"")
+    expect (line, shifting("{name}", 1s).read(1, line).time) == (line, Moment.from_seconds(1))
+  }
+
+  expect shifting("7", 1s).read(1, from_host("7.0")).time == Moment.from_seconds(1)
+  expect shifting("7.0", 1s).read(1, from_host("7.0")).time == Moment.epoch()
+  expect shifting("\u{fffd}", 1s).read(1, from_host(`"\ud800"`)).time == Moment.epoch()
+}
+
+test "a shift may reach the first or the last microsecond of the years 0 to 9999, and no further" {
+  (limit, step) = each(("0000-01-01T00:00:00Z", -1us), ("9999-12-31T23:59:59.999999Z", 1us))
+  edge = time.parse(limit) else panic("not a time")
+  amount = edge - Moment.epoch()
+  expect shifting("a", amount).read(1, from_host(`"a"`)).time == edge
+  expect shifting("a", amount + step * each(1, 1 << 60))
+    .read(1, from_host(`"a"`)) fails NotEvent.shifted_too_far
+}
+
+test "a shift doesn't save a line whose time is out of range as it's logged" {
+  expect shifting("a", -1h).read(1, from_host(`"a"`, "253402300800")) fails NotEvent.bad_time
+}
+
 test "a repeated name has its last value" {
   expect read(`{"time":0,"user":"ann","user":"bob"}`).user == User("bob")
 }

@@ -12,20 +12,23 @@ import ./records
 import ./reorder { Late }
 import ./session { Ended }
 import ./sessionizer { Sessionizer }
+import ./shift
 
 type Span = Duration where it >= 0s
 
 // Groups a log of JSON lines into each user's sessions, and prints a JSON line for each session.
 data Options {
-  log: cli.FileOrDash?,              // the log (standard input if there's none)
-  start: Text,                       // what starts a session, such as 'event = "login"'
-  end: Text,                         // what ends one, such as 'event in ("logout", "crash")'
-  idle: Span,                        // the longest gap within a session, such as 30m
-  skew: Span,                        // how far out of order an event may be, such as 5s
-  late: cli.File,                    // where to write the events that are later than that
-  user_field: Text = "user",         // the field that says whose event it is
-  time_field: Text = "time",         // the field that says when it happened
+  log: cli.FileOrDash?,  // the log (standard input if there's none)
+  start: Text,  // what starts a session, such as 'event = "login"'
+  end: Text,  // what ends one, such as 'event in ("logout", "crash")'
+  idle: Span,  // the longest gap within a session, such as 30m
+  skew: Span,  // how far out of order an event may be, such as 5s
+  late: cli.File,  // where to write the events that are later than that
+  user_field: Text = "user",  // the field that says whose event it is
+  time_field: Text = "time",  // the field that says when it happened
   epoch_unit: EpochUnit = :seconds,  // what a time counts if it's a number
+  clock_field: Text?,  // the field that says whose clock stamped it (the user field by default)
+  shifts: List<cli.AnyText>,  // add TIME to the times from CLOCK, such as web8=-90s
 }
 
 Options is cli.Cli {
@@ -35,6 +38,8 @@ Options is cli.Cli {
   user_field as "--user-field NAME"
   time_field as "--time-field NAME"
   epoch_unit as "--epoch-unit"
+  clock_field as "--clock-field NAME"
+  shifts as "--shift CLOCK=TIME"
 }
 
 // The ways that a run can fail, each with its message for the user, if it has one.
@@ -226,6 +231,19 @@ fn parse_condition(option: Str, text: Str) -> Condition {
   condition.parse(text) catch e { fail Failure.bad_option("{option}: {e.message}") }
 }
 
+fn parse_shifts(texts: [cli.AnyText]) -> Map<Text, Duration> {
+  var shifts = Map<Text, Duration>()
+  for text in texts {
+    parsed = shift.parse(text.text())
+      else fail Failure.bad_option("--shift has to be CLOCK=TIME, such as web8=-90s")
+    if shifts.put(parsed.clock, parsed.amount) is not none {
+      fail Failure.bad_option("--shift was given twice for the clock {parsed.clock}")
+    }
+  }
+
+  shifts
+}
+
 // Only regular files count, since two streams may well share a terminal or /dev/null.
 fn is_one_file(first: io.Stat?, second: io.Stat?) -> Bool {
   first is some(a) and second is some(b) and a.kind is :file and a.is_same_file(b)
@@ -332,6 +350,8 @@ fn sessionize(options: Options) -> u8 {
   format = LogFormat {
     user_field: options.user_field,
     time_field: options.time_field,
+    clock_field: options.clock_field,
+    shifts: parse_shifts(options.shifts),
     epoch_unit: options.epoch_unit,
     start: parse_condition("--start", options.start),
     end: parse_condition("--end", options.end),

@@ -137,6 +137,10 @@ test "a mistake on the command line leaves the last report alone" with scenarios
       ("--end 'event ='", "--end: expected a name or a value"),
       ("--idle=-1s", "--idle has to be a length of time"),
       ("--skew=-1s", "--skew has to be a length of time"),
+      ("--shift web8", "--shift has to be CLOCK=TIME, such as web8=-90s"),
+      ("--shift web8=90", "--shift has to be CLOCK=TIME, such as web8=-90s"),
+      ("--shift ann=5s --shift ann=5s", `--shift was given twice for the clock "ann"`),
+      ("--shift =1s --shift a=1s --shift =-2s", `--shift was given twice for the clock ""`),
     )
 
     result = run_command("{usual} {mistake}")
@@ -561,11 +565,10 @@ test "in a condition, each id is equal to itself and to no other" {
   }
 }
 
-// The record of a session that begins and ends in the first minute of 1970.
+// The record of a session whose times are these seconds since 1970.
 fn record_of(user: Str, start: Int, end: Int, reasons: (Str, Str), events: [Str]) -> Text {
-  minute = "1970-01-01T00:00"
   "\{\"user\":\"{user}\","
-    + "\"start\":\"{minute}:{start.zero_pad(2)}.000Z\",\"end\":\"{minute}:{end.zero_pad(2)}.000Z\","
+    + "\"start\":\"{Moment.from_seconds(start)}\",\"end\":\"{Moment.from_seconds(end)}\","
     + "\"duration_seconds\":{end - start},"
     + "\"start_reason\":\"{reasons.0}\",\"end_reason\":\"{reasons.1}\","
     + "\"event_count\":{events.size},\"events\":[{events.join(",")}]}\n"
@@ -708,5 +711,64 @@ test "a line with no id has a message and no other effect" (visits: List<Visit>)
 
       expect read_file("late") == expected_late
     }
+  })
+}
+
+const left_logged_in = ("start_condition", "end_of_input")
+
+// The clock on web8 is 90 seconds fast.
+const fast_log: List<Text> = [
+  `{"time":100,"user":"ann","event":"login","host":"web1"}`,
+  `{"time":195,"user":"ann","event":"cart","host":"web8"}`,
+  `{"time":110,"user":"bob","event":"login","host":"web2"}`,
+  `{"time":120,"user":"ann","event":"logout","host":"web1"}`,
+  `{"time":130,"user":"bob","event":"view","host":"web2"}`,
+]
+
+const by_host = usual + " --idle 30m --clock-field host"
+
+test "a shift puts a fast clock's events back where they belong" with scenarios {
+  with_tool(() => {
+    log = fast_log.map(line => line[..])
+    expect run_command("{by_host} --shift web8=-90s --shift web9=1h", input: lines(log))
+      == CommandResult {
+        stdout: record_of("ann", 100, 120, login_to_logout, [log[0], log[1], log[3]])
+          + record_of("bob", 110, 130, left_logged_in, [log[2], log[4]]),
+      }
+  })
+}
+
+test "a shift's clock is matched exactly, and conditions see the time as logged" with scenarios {
+  with_tool(() => {
+    log = [
+      `{"time":40,"user":"ann","event":"login","host":"id=1"}`,
+      `{"time":3710,"user":"ann","event":"view"}`,
+      `{"time":253402300799,"user":"bob","event":"view","host":"id=1"}`,
+      `{"time":120,"user":"ann","event":"view","host":"ID=1"}`,
+      `{"time":70,"user":"ann","event":"view","host":"id=1"}`,
+    ]
+    options = "{by_host} --end 'time = 70' --shift id=1=1m --shift =-1h"
+    problem = `--shift moves its "time" outside the years 0 to 9999`
+    expect run_command(options, input: lines(log)) == CommandResult {
+      exit_code: 1,
+      stdout: record_of("ann", 100, 130, login_to_logout, [log[0], log[1], log[3], log[4]]),
+      stderr: "sessionize: line 3 was skipped: {problem}\n",
+    }
+  })
+}
+
+test "by default a shift is for a user, and a late record has the shifted time" with scenarios {
+  with_tool(() => {
+    log = [`{"time":20,"who":"ann"}`, `{"time":30,"who":"-bob"}`]
+    expect run_command("{usual} --user-field who --shift -bob=-20s", input: lines(log))
+      == CommandResult {
+        stdout: record_of("ann", 20, 20, left_open, [log[0]]),
+        stderr: "sessionize: 1 late event; at worst, line 2 was 10s behind line 1\n",
+      }
+
+    expect read_file("late")
+      == `{"line":2,"user":"-bob","time":"1970-01-01T00:00:10.000Z","behind_seconds":10,`
+        + `"behind_line":1,"event":`
+        + "{log[1]}}\n"
   })
 }
