@@ -15,6 +15,7 @@ import ./sessionizer { Sessionizer }
 import ./shift
 
 type Span = Duration where it >= 0s
+type Quorum = Int where it >= 1
 
 // Groups a log of JSON lines into each user's sessions, and prints a JSON line for each session.
 data Options {
@@ -27,7 +28,8 @@ data Options {
   user_field: Text = "user",  // the field that says whose event it is
   time_field: Text = "time",  // the field that says when it happened
   epoch_unit: EpochUnit = :seconds,  // what a time counts if it's a number
-  clock_field: Text?,  // the field that says whose clock stamped it (the user field by default)
+  clock_field: Text?,  // the field that says whose clock it is (the user's by default)
+  quorum: Quorum = 1,  // how many clocks it takes to move the log's time on
   shifts: List<cli.AnyText>,  // add TIME to the times from CLOCK, such as web8=-90s
 }
 
@@ -39,6 +41,7 @@ Options is cli.Cli {
   time_field as "--time-field NAME"
   epoch_unit as "--epoch-unit"
   clock_field as "--clock-field NAME"
+  quorum as "--quorum N"
   shifts as "--shift CLOCK=TIME"
 }
 
@@ -176,14 +179,17 @@ fn Run.finish(take self) {
   claim print_sessions.calls.size <= 1
 
   Run { sessionizer, late_count, furthest_behind, .. } = take self
+  lacks_quorum = sessionizer.lacks_quorum()
   ended = sessionizer.finish()
   tasks.uncanceled(forever, () => print_sessions(ended))
 
   // This shows what skew would have been enough, or which line has a wrong date.
   if furthest_behind is some(late) {
-    worst = "line {late.event.line} was {late.behind()} behind line {late.newest_line}"
+    worst = "line {late.event.line} was {late.behind()} behind line {late.log_time.line}"
     warn("{late_count.with_noun("late event", "late events")}; at worst, {worst}")
   }
+
+  if lacks_quorum { warn("the log had fewer clocks than --quorum") }
 }
 
 // Reads the log and writes its records. Returns how many lines were skipped.
@@ -207,11 +213,12 @@ fn group_log(
 
   // One sessionizer sees the whole log, with the limits that were asked for.
   claim Sessionizer.new.calls.size <= 1
-  claim before Sessionizer.new(idle_timeout, skew) {
-    idle_timeout == options.idle and skew == options.skew
+  claim before Sessionizer.new(idle_timeout, skew, quorum) {
+    idle_timeout == options.idle and skew == options.skew and quorum == options.quorum
   }
 
-  var run = Run { format, sessionizer: Sessionizer(options.idle, options.skew), late_report }
+  sessionizer = Sessionizer(options.idle, options.skew, options.quorum)
+  var run = Run { format, sessionizer, late_report }
   read_error = run.add_lines(edit log)
 
   // Reading may have stopped in the middle of a line, or just short of its newline.

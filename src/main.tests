@@ -137,6 +137,9 @@ test "a mistake on the command line leaves the last report alone" with scenarios
       ("--end 'event ='", "--end: expected a name or a value"),
       ("--idle=-1s", "--idle has to be a length of time"),
       ("--skew=-1s", "--skew has to be a length of time"),
+      ("--quorum 0", "--quorum must be at least 1"),
+      ("--quorum -1", "--quorum must be at least 1"),
+      ("--quorum 1.5", "--quorum has to be an integer"),
       ("--shift web8", "--shift has to be CLOCK=TIME, such as web8=-90s"),
       ("--shift web8=90", "--shift has to be CLOCK=TIME, such as web8=-90s"),
       ("--shift ann=5s --shift ann=5s", `--shift was given twice for the clock "ann"`),
@@ -770,5 +773,122 @@ test "by default a shift is for a user, and a late record has the shifted time" 
       == `{"line":2,"user":"-bob","time":"1970-01-01T00:00:10.000Z","behind_seconds":10,`
         + `"behind_line":1,"event":`
         + "{log[1]}}\n"
+  })
+}
+
+test "with a quorum of two, one fast clock makes nothing late" with scenarios {
+  with_tool(() => {
+    log = fast_log.map(line => line[..])
+    expect run_command("{by_host} --quorum 2", input: lines(log)) == CommandResult {
+      stdout: record_of("ann", 100, 120, login_to_logout, [log[0], log[3]])
+        + record_of("bob", 110, 130, left_logged_in, [log[2], log[4]])
+        + record_of("ann", 195, 195, left_open, [log[1]]),
+    }
+
+    expect read_file("late") == ""
+  })
+}
+
+const timed_out = ("start_condition", "idle_timeout")
+
+test "an event a year ahead times out only its own user's session" with scenarios {
+  with_tool(() => {
+    log = [
+      `{"time":100,"user":"ann","event":"login"}`,
+      `{"time":145,"user":"eve","event":"login"}`,
+      `{"time":150,"user":"cy","event":"login"}`,
+      `{"time":190,"user":"bob","event":"login"}`,
+      `{"time":31536190,"user":"bob","event":"logout"}`,
+      `{"time":200,"user":"dee","event":"login"}`,
+      `{"time":205,"user":"cy","event":"view"}`,
+    ]
+    expect run_command("{usual} --quorum 2", input: lines(log)) == CommandResult {
+      stdout: record_of("ann", 100, 100, timed_out, [log[0]])
+        + record_of("bob", 190, 190, timed_out, [log[3]])
+        + record_of("bob", 31536190, 31536190, ("activity", "end_condition"), [log[4]])
+        + record_of("eve", 145, 145, left_logged_in, [log[1]])
+        + record_of("dee", 200, 200, left_logged_in, [log[5]])
+        + record_of("cy", 150, 205, left_logged_in, [log[2], log[6]]),
+    }
+  })
+}
+
+test "a late event is measured from the line where the quorum's clock gave its time"
+    with scenarios {
+  with_tool(() => {
+    log = [
+      `{"time":500,"user":"ann","event":"login","host":"a"}`,
+      `{"time":510,"user":"ann","event":"view","host":"a"}`,
+      `{"time":100,"user":"bob","event":"login","host":"c"}`,
+      `{"time":100,"user":"cy","event":"login","host":"b"}`,
+      `{"time":95,"user":"bob","event":"view","host":"b"}`,
+      `{"time":94,"user":"cy","event":"view","host":"a"}`,
+    ]
+    expect run_command("{by_host} --quorum 2", input: lines(log)) == CommandResult {
+      stdout: record_of("bob", 95, 95, ("activity", "restart"), [log[4]])
+        + record_of("bob", 100, 100, left_logged_in, [log[2]])
+        + record_of("cy", 100, 100, left_logged_in, [log[3]])
+        + record_of("ann", 500, 510, left_logged_in, [log[0], log[1]]),
+      stderr: lines(["sessionize: 1 late event; at worst, line 6 was 6s behind line 3"]),
+    }
+
+    record = `{"line":6,"user":"cy","time":"1970-01-01T00:01:34.000Z","behind_seconds":6,`
+      + `"behind_line":3,"event":`
+      + "{log[5]}}"
+    expect run_command("{usual} --idle 30m --late late2 late")
+      == CommandResult { stdout: record_of("cy", 94, 94, left_open, [record]) }
+  })
+}
+
+const too_few_clocks = "sessionize: the log had fewer clocks than --quorum"
+
+test "with too few clocks, nothing is late and no last session times out" with scenarios {
+  with_tool(() => {
+    log = [
+      `{"time":900,"user":"ann","event":"view","device":{"id":7}}`,
+      `{"time":800,"user":"bob","event":"view","device":{"id":"7"}}`,
+      `{"time":700,"user":"cy","event":"view"}`,
+      `{"time":600,"user":"dee","event":"view","device":{"id":""}}`,
+      `{"time":500,"user":"eve","event":"view","device":{"id":true}}`,
+      `{"time":100,"user":"ann","event":"login","device":{"id":7.0}}`,
+    ]
+    options = "{usual} --clock-field device.id --quorum {each(3, Int.max_value())}"
+    expect run_command(options, input: lines(log)) == CommandResult {
+      stdout: record_of("ann", 100, 100, timed_out, [log[5]])
+        + record_of("eve", 500, 500, left_open, [log[4]])
+        + record_of("dee", 600, 600, left_open, [log[3]])
+        + record_of("cy", 700, 700, left_open, [log[2]])
+        + record_of("bob", 800, 800, left_open, [log[1]])
+        + record_of("ann", 900, 900, left_open, [log[0]]),
+      stderr: lines([too_few_clocks]),
+    }
+  })
+}
+
+test "a skipped line gives no clock, and a log with no events needs none" with scenarios {
+  with_tool(() => {
+    options = "{usual} --quorum 2 --shift bob=9000y"
+    skipped = each(`{"user":"bob"}`, `{"time":1,"user":"bob"}`)
+    message = run_command(usual + " --shift bob=9000y", input: skipped).stderr
+    expect run_command(options) == CommandResult {}
+    expect run_command(options, input: skipped) == CommandResult { exit_code: 1, stderr: message }
+    expect run_command(options, input: lines([skipped, login])).stderr
+      == message + lines([too_few_clocks])
+  })
+}
+
+test "on a live stream, sessions wait for the quorum, and a signal writes the rest" with scenarios {
+  with_tool(() => {
+    ahead = `{"time":9000,"user":"ann"}`
+    process = start_command("{usual} --quorum 2")
+    process.type_text(lines([login, logout, delayed, ahead]))
+    scenarios.wait(1s)
+    expect process.stdout() == ""
+    process.type_text(lines([stray]))
+    expect becomes_true(1s, () => process.stdout() == ann_session())
+    process.signal(:term)
+    expect process.wait_for_exit(1s) == 143
+    expect process.stdout()
+      == ann_session() + bob_session() + record_of("ann", 9000, 9000, left_open, [ahead])
   })
 }

@@ -24,7 +24,7 @@ pub fn late_line(late: Late) -> Text {
     .raw("user", late.event.user.json)
     .put("time", late.event.time)
     .raw("behind_seconds", seconds(late.behind()))
-    .put("behind_line", late.newest_line)
+    .put("behind_line", late.log_time.line)
     .raw("event", late.event.json)
   record.finish() + "\n"
 }

@@ -1,13 +1,15 @@
-// Holds events for as long as the clock skew, so that they can be released in timestamp order.
+// Holds each event until the log's time is a whole skew past it, so that they can be released in
+// timestamp order.
+import ./clocks { Clocks, Stamp }
 import ./event { Event }
 
-// An event that arrived too far behind an earlier line's.
-pub data Late { event: Event, newest_time: Moment, newest_line: Int }
+// An event that arrived too far behind the log's time.
+pub data Late { event: Event, log_time: Stamp }
 
 pub fn Late.behind(self) -> Duration {
-  claim result.micros() == @newest_time.micros() - @event.time.micros()
+  claim result.micros() == @log_time.time.micros() - @event.time.micros()
 
-  @newest_time - @event.time
+  @log_time.time - @event.time
 }
 
 // No event of the log is after `time`, and the first to have that time is on `line`.
@@ -19,6 +21,7 @@ pub spec fn is_newest(log: [Event], time: Moment, line: Int) -> Bool {
 
 pub type Buffer {
   pub readonly skew: Duration,
+  pub readonly clocks: Clocks,
   // The greatest time so far, and the first line that had it.
   pub readonly newest_time: Moment = earliest,
   newest_line: Int = 0,
@@ -34,7 +37,7 @@ pub type Buffer {
   claim every event in @arrived { event.time <= @newest_time }
   claim @newest_time == earliest or is_newest(@arrived, @newest_time, @newest_line)
 
-// No time is before this one, so the first event is never late.
+// No time is before this one, so nothing is late or times out until the log has a time.
 const earliest = Moment.checked_from_micros(-(1 << 59)) else panic("not a Moment")
 
 // Events with the same time keep the order of their lines.
@@ -42,35 +45,42 @@ fn comes_before(a: Event, b: Event) -> Bool {
   a.time < b.time or (a.time == b.time and a.line < b.line)
 }
 
-pub fn Buffer.new(skew: Duration) -> Buffer {
-  require skew >= 0s
+pub fn Buffer.new(skew: Duration, quorum: Int) -> Buffer {
+  require skew >= 0s and quorum >= 1
   claim result.skew == skew and result.held.is_empty() and result.arrived.size == 0
 
-  Buffer { skew }
+  Buffer { skew, clocks: Clocks(quorum) }
 }
 
+pub fn Buffer.log_time(self) -> Moment { @clocks.log_time?.time else earliest }
+
 // From now on, an event before this time is late. So the order up to here is settled.
-pub fn Buffer.settled_time(self) -> Moment { @newest_time - @skew }
+pub fn Buffer.settled_time(self) -> Moment { @log_time() - @skew }
 
 // Holds the event, or hands it back if it's late.
 pub fn Buffer.add(edit self, take event: Event) -> Late? {
   proved require every earlier in @arrived { earlier.line < event.line }
-  claim (result is not none) == (old @newest_time - (old event).time > @skew)
+  claim (result is not none) == ((old self).log_time() - (old event).time > @skew)
   claim @arrived == old @arrived + [old event]
   claim if result is some(late) {
-    late.event == old event and identical(self, Buffer { ..old self, arrived: @arrived })
+    late.event == old event and late.log_time == old @clocks.log_time
   }
 
-  claim if result is some(late) { is_newest(old @arrived, late.newest_time, late.newest_line) }
+  claim if result is not none {
+    identical(self, Buffer { ..old self, arrived: @arrived, clocks: @clocks })
+  }
+
   claim if result is none {
     is_permutation(@held.items(), (old @held).items() + [old event])
   }
 
   claim @newest_time == max(old @newest_time, (old event).time)
 
-  if event.time < @settled_time() {
+  // An event that's late doesn't move the log's time.
+  @clocks.add(event)
+  if @clocks.log_time is some(log_time) and log_time.time - event.time > @skew {
     @arrived = proof_only(@arrived + [event])
-    return Late { event, newest_time: @newest_time, newest_line: @newest_line }
+    return Late { event, log_time }
   }
 
   if event.time > @newest_time {

@@ -12,7 +12,7 @@ pub type Session { pub readonly idle_timeout: Duration, pub readonly events: Lis
 
 pub type EndReason =
   | end_condition  // Its last event met the end condition.
-  | idle_timeout   // The log went on for longer than the timeout without an event of this user's.
+  | idle_timeout   // The log's time, or the user's next event, is more than the timeout later.
   | restart        // The user's next event met the start condition.
   | end_of_input   // The log ended first.
 
@@ -54,4 +54,12 @@ pub fn Session.end(take self, reason: EndReason) -> Ended {
   claim result.session == old self and result.reason == reason
 
   Ended { session: self, reason }
+}
+
+// Takes back a timeout that only a clock that's ahead of the log's time had shown.
+pub fn Ended.at_end_of_input(take self) -> Ended {
+  proved require @reason is :idle_timeout
+  claim result.session == old @session and result.reason is :end_of_input
+
+  Ended { session: take @session, reason: :end_of_input }
 }

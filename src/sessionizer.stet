@@ -1,9 +1,10 @@
 // Takes events as they arrive, and gives out each session as soon as no later line could change it.
 import ./event { Event }
 import ./grouper { Grouper, copies_in }
-import ./reorder { Buffer, Late, is_newest }
+import ./reorder { Buffer, Late }
 import ./session { Ended }
 import ./sitting { is_cut_needlessly, is_sitting }
+import ./user { User }
 
 pub type Sessionizer {
   buffer: Buffer,
@@ -34,7 +35,7 @@ pub type Outcome = late(Late) | accepted(List<Ended>)
 // Every event so far, in the order in which they arrived.
 pub spec fn Sessionizer.arrived(self) -> [Event] { @buffer.arrived }
 
-pub spec fn Sessionizer.newest_time(self) -> Moment { @buffer.newest_time }
+pub spec fn Sessionizer.log_time(self) -> Moment { @buffer.log_time() }
 
 // How many times the event is in the sessionizer, still to be given out.
 pub spec fn Sessionizer.copies(self, event: Event) -> Int {
@@ -48,17 +49,22 @@ pub spec fn Outcome.copies(self, event: Event) -> Int {
   }
 }
 
-pub fn Sessionizer.new(idle_timeout: Duration, skew: Duration) -> Sessionizer {
-  require idle_timeout >= 0s and skew >= 0s
+pub fn Sessionizer.new(idle_timeout: Duration, skew: Duration, quorum: Int) -> Sessionizer {
+  require idle_timeout >= 0s and skew >= 0s and quorum >= 1
   claim result.arrived().size == 0 and result.on_time.size == 0 and result.given.size == 0
   claim every event: Event { result.copies(event) == 0 }
   claim result.grouper.idle_timeout == idle_timeout and result.buffer.skew == skew
 
   // Nothing can be late until an event has been read.
-  claim every time: Moment { result.buffer.newest_time <= time }
+  claim every time: Moment { result.log_time() <= time }
 
-  buffer = Buffer(skew)
+  buffer = Buffer(skew, quorum)
   Sessionizer { grouper: Grouper(idle_timeout, buffer.settled_time()), buffer }
+}
+
+// Whether the log has events, but too few clocks to have a time.
+pub fn Sessionizer.lacks_quorum(self) -> Bool {
+  @buffer.clocks.log_time is none and not @buffer.held.is_empty()
 }
 
 // What has been placed came from the log, and belongs before all that's still held.
@@ -135,20 +141,13 @@ pub fn Sessionizer.add(edit self, take event: Event) -> Outcome {
     result.copies(other) + @copies(other) == (old self).copies(other) + [old event].count_of(other)
   }
 
-  // It's late exactly when it's more than the skew behind the newest event so far.
+  // It's late exactly when it's more than the skew behind the log's time.
   claim (result is :late(_))
-    == (old @buffer.newest_time.micros() - (old event).time.micros() > @buffer.skew.micros())
+    == ((old self).log_time().micros() - (old event).time.micros() > @buffer.skew.micros())
   claim @buffer.newest_time == max(old @buffer.newest_time, (old event).time)
-
-  // The same, in terms of the log alone.
   claim @arrived() == (old self).arrived() + [old event]
-  claim (result is :late(_)) == any earlier in (old self).arrived() {
-    earlier.time.micros() - (old event).time.micros() > @buffer.skew.micros()
-  }
-
-  // A late event names the newest time before it, and the first line that had that time.
   claim if result is :late(late) {
-    late.event == old event and is_newest((old self).arrived(), late.newest_time, late.newest_line)
+    late.event == old event and late.log_time == old @buffer.clocks.log_time
   }
 
   claim @buffer.skew == old @buffer.skew and @grouper.idle_timeout == old @grouper.idle_timeout
@@ -164,7 +163,7 @@ pub fn Sessionizer.add(edit self, take event: Event) -> Outcome {
     :accepted(ended) => @on_time == old @on_time + [old event] and @given == old @given + ended
   }
 
-  claim every each in @given { is_sitting(@on_time, @newest_time(), each) }
+  claim every each in @given { is_sitting(@on_time, @log_time(), each) }
 
   if @buffer.add(event) is some(late) { return :late(late) }
   limit = @buffer.settled_time()
@@ -181,6 +180,25 @@ pub fn Sessionizer.add(edit self, take event: Event) -> Outcome {
   :accepted(ended)
 }
 
+// The time of each user's newest event, for the users who have one that's ahead of the log's time.
+fn newest_ahead(buffer: Buffer) -> Map<User, Moment> {
+  var times = Map<User, Moment>()
+  for event in buffer.held.unordered() {
+    if event.time <= buffer.log_time() { continue }
+    edit newest = times.get_or_insert(event.user, event.time)
+    newest = max(newest, event.time)
+  }
+
+  times
+}
+
+// Whether the session timed out only because some other user's event is ahead of the log's time.
+fn is_false_timeout(ended: Ended, log_time: Moment, ahead: Map<User, Moment>) -> Bool {
+  last = ended.session.last()
+  comes_back = ahead.get(last.user) is some(time) and time > last.time
+  ended.reason is :idle_timeout and not ended.session.is_idle_at(log_time) and not comes_back
+}
+
 // Call this at the end of the input. It returns every session that hasn't been given out.
 pub fn Sessionizer.finish(take self) -> List<Ended> {
   claim every event: Event { copies_in(result, event) == (old self).copies(event) }
@@ -191,23 +209,30 @@ pub fn Sessionizer.finish(take self) -> List<Ended> {
     copies_in(old @given + result, event) == (old @on_time).count_of(event)
   }
 
-  claim every each in old @given + result {
-    is_sitting(old @on_time, (old self).newest_time(), each)
-  }
+  claim every each in old @given + result { is_sitting(old @on_time, (old self).log_time(), each) }
 
   claim every each in old @given + result { not is_cut_needlessly(old @on_time, each.session) } by {
     // Each reason, if it's true, rules that out.
-    sitting.has_cause(old @on_time, (old self).newest_time(), each)
+    sitting.has_cause(old @on_time, (old self).log_time(), each)
   }
 
   spec on_time = @on_time
   var buffer = take @buffer, grouper = take @grouper
   limit = buffer.newest_time
-  var ended = group_until(edit buffer, edit grouper, limit)
-  ended.append(grouper.finish())
-  prove every each in ended { is_sitting(on_time, limit, each) } by {
-    sitting.order_is_ignored(grouper.placed, on_time, limit, each)
+  log_time = buffer.log_time()
+  ahead = newest_ahead(buffer)
+  grouped = group_until(edit buffer, edit grouper, limit)
+  var ended = List<Ended>(), left_open = List<Ended>()
+  for each in take grouped {
+    if is_false_timeout(each, log_time, ahead) {
+      left_open.push(each.at_end_of_input())
+    } else {
+      ended.push(each)
+    }
   }
 
+  // Those were quieter than any that the grouper still has, so they come first.
+  ended.append(left_open)
+  ended.append(grouper.finish())
   ended
 }

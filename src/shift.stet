@@ -23,8 +23,7 @@ data Length { time: Duration }
 
 Length is cli.Cli
 
-// This goes through `cli`, as --skew does. `time.parse_duration` would round 1ns, and not refuse
-// it.
+// This goes through `cli`, as --skew does, since `time.parse_duration` accepts more, such as 1ns.
 fn parse_length(text: Str) -> Duration? {
   length = cli.parse<Length>("sessionize", ["--time={text}"]) catch _ { return none }
   length.time
