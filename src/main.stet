@@ -180,6 +180,7 @@ fn Run.finish(take self) {
 
   Run { sessionizer, late_count, furthest_behind, .. } = take self
   lacks_quorum = sessionizer.lacks_quorum()
+  worst_lag = sessionizer.worst_lag()
   ended = sessionizer.finish()
   tasks.uncanceled(forever, () => print_sessions(ended))
 
@@ -190,6 +191,10 @@ fn Run.finish(take self) {
   }
 
   if lacks_quorum { warn("the log had fewer clocks than --quorum") }
+  if worst_lag is some(lag) {
+    evidence = "line {lag.line} was {lag.behind} behind line {lag.newest_line}"
+    warn("clock {lag.newest_clock} may be fast: {evidence}")
+  }
 }
 
 // Reads the log and writes its records. Returns how many lines were skipped.

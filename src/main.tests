@@ -783,6 +783,7 @@ test "with a quorum of two, one fast clock makes nothing late" with scenarios {
       stdout: record_of("ann", 100, 120, login_to_logout, [log[0], log[3]])
         + record_of("bob", 110, 130, left_logged_in, [log[2], log[4]])
         + record_of("ann", 195, 195, left_open, [log[1]]),
+      stderr: lines([`sessionize: clock "web8" may be fast: line 3 was 85s behind line 2`]),
     }
 
     expect read_file("late") == ""
@@ -809,6 +810,7 @@ test "an event a year ahead times out only its own user's session" with scenario
         + record_of("eve", 145, 145, left_logged_in, [log[1]])
         + record_of("dee", 200, 200, left_logged_in, [log[5]])
         + record_of("cy", 150, 205, left_logged_in, [log[2], log[6]]),
+      stderr: lines([`sessionize: clock "bob" may be fast: line 6 was 31535990s behind line 5`]),
     }
   })
 }
@@ -829,7 +831,10 @@ test "a late event is measured from the line where the quorum's clock gave its t
         + record_of("bob", 100, 100, left_logged_in, [log[2]])
         + record_of("cy", 100, 100, left_logged_in, [log[3]])
         + record_of("ann", 500, 510, left_logged_in, [log[0], log[1]]),
-      stderr: lines(["sessionize: 1 late event; at worst, line 6 was 6s behind line 3"]),
+      stderr: lines([
+        "sessionize: 1 late event; at worst, line 6 was 6s behind line 3",
+        `sessionize: clock "a" may be fast: line 5 was 415s behind line 2`,
+      ]),
     }
 
     record = `{"line":6,"user":"cy","time":"1970-01-01T00:01:34.000Z","behind_seconds":6,`
@@ -860,7 +865,10 @@ test "with too few clocks, nothing is late and no last session times out" with s
         + record_of("cy", 700, 700, left_open, [log[2]])
         + record_of("bob", 800, 800, left_open, [log[1]])
         + record_of("ann", 900, 900, left_open, [log[0]]),
-      stderr: lines([too_few_clocks]),
+      stderr: lines([
+        too_few_clocks,
+        `sessionize: clock "7" may be fast: line 6 was 800s behind line 1`,
+      ]),
     }
   })
 }
@@ -890,5 +898,24 @@ test "on a live stream, sessions wait for the quorum, and a signal writes the re
     expect process.wait_for_exit(1s) == 143
     expect process.stdout()
       == ann_session() + bob_session() + record_of("ann", 9000, 9000, left_open, [ahead])
+  })
+}
+
+test "the clock that may be fast is named as JSON, and ties go to the first lines" with scenarios {
+  with_tool(() => {
+    clock = each(`""`, `"a\"\n\\"`, `"Jos\udce9"`)
+    log = [
+      `{"time":100,"user":"ann","host":` + clock + "}",
+      `{"time":100,"user":"ann","host":"b"}`,
+      `{"time":95,"user":"ann","host":"b"}`,
+      `{"time":94.999999,"user":"ann","host":"c"}`,
+      `{"time":94.999999,"user":"ann","host":"c"}`,
+    ]
+    expect run_command("{by_host} --quorum 3", input: log[..3].join("\n")).stderr
+      == lines([too_few_clocks])
+    result = run_command("{by_host} --quorum 3", input: log.join("\n"))
+    expect result.exit_code == 0
+    expect result.stderr
+      == "sessionize: clock {clock} may be fast: line 4 was 5.000001s behind line 1\n"
   })
 }

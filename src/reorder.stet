@@ -12,6 +12,10 @@ pub fn Late.behind(self) -> Duration {
   @log_time.time - @event.time
 }
 
+// An event that wasn't late, though it was more than the skew behind the newest time before it. The
+// clock that gave that time may be fast.
+pub data Lag { line: Int, behind: Duration, newest_line: Int, newest_clock: Text }
+
 // No event of the log is after `time`, and the first to have that time is on `line`.
 pub spec fn is_newest(log: [Event], time: Moment, line: Int) -> Bool {
   (every event in log { event.time <= time }) and any at, first in log {
@@ -22,9 +26,12 @@ pub spec fn is_newest(log: [Event], time: Moment, line: Int) -> Bool {
 pub type Buffer {
   pub readonly skew: Duration,
   pub readonly clocks: Clocks,
-  // The greatest time so far, and the first line that had it.
+  // The greatest time so far, and the first line that had it, with that line's clock.
   pub readonly newest_time: Moment = earliest,
   newest_line: Int = 0,
+  newest_clock: Text = "",
+  // The longest lag so far, or the first of those that tie.
+  pub readonly worst_lag: Lag? = none,
   pub readonly held: Heap<Event> = Heap(),
   // Every event so far, late or not, in the order in which they arrived.
   pub readonly arrived: ProofOnly<List<Event>> = proof_only([]),
@@ -83,9 +90,20 @@ pub fn Buffer.add(edit self, take event: Event) -> Late? {
     return Late { event, log_time }
   }
 
+  behind = @newest_time - event.time
+  if behind > (@worst_lag?.behind else @skew) {
+    @worst_lag = Lag {
+      line: event.line,
+      behind,
+      newest_line: @newest_line,
+      newest_clock: @newest_clock,
+    }
+  }
+
   if event.time > @newest_time {
     @newest_time = event.time
     @newest_line = event.line
+    @newest_clock = event.clock()
   }
 
   @arrived = proof_only(@arrived + [event])

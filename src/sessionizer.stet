@@ -1,7 +1,7 @@
 // Takes events as they arrive, and gives out each session as soon as no later line could change it.
 import ./event { Event }
 import ./grouper { Grouper, copies_in }
-import ./reorder { Buffer, Late }
+import ./reorder { Buffer, Lag, Late }
 import ./session { Ended }
 import ./sitting { is_cut_needlessly, is_sitting }
 import ./user { User }
@@ -66,6 +66,8 @@ pub fn Sessionizer.new(idle_timeout: Duration, skew: Duration, quorum: Int) -> S
 pub fn Sessionizer.lacks_quorum(self) -> Bool {
   @buffer.clocks.log_time is none and not @buffer.held.is_empty()
 }
+
+pub fn Sessionizer.worst_lag(self) -> Lag? { @buffer.worst_lag }
 
 // What has been placed came from the log, and belongs before all that's still held.
 spec fn is_held_in_order(buffer: Buffer, grouper: Grouper) -> Bool {

@@ -136,6 +136,41 @@ test "matches that model with any quorum, however wrong the clocks are" (
   }
 }
 
+// Compares each event that wasn't late with every line before it.
+fn model_worst_lag(events: [Event], skew: Duration, quorum: Int) -> Lag? {
+  var lags = List<Lag>()
+  for at, event in events {
+    if clocks_ahead(events[..at], event, skew) >= quorum { continue }
+    for earlier in events[..at] {
+      behind = earlier.time - event.time
+      if behind <= skew { continue }
+      lags.push(Lag {
+        line: event.line,
+        behind,
+        newest_line: earlier.line,
+        newest_clock: earlier.clock(),
+      })
+    }
+  }
+
+  lags.sorted_by(lag => (-lag.behind, lag.line, lag.newest_line)).first()
+}
+
+test "the worst lag matches a model that compares every two lines" (
+  arrivals: List<Arrival>,
+  errors: [i8; 4],
+  skew_seconds: Seconds,
+) {
+  for events in [events_of(arrivals), events_of(arrivals, errors)] {
+    for quorum in 1..=5 {
+      var sessionizer = Sessionizer(10s, skew_seconds * 1s, quorum)
+      for event in events { _ = sessionizer.add(event) }
+      expect (quorum, sessionizer.worst_lag())
+        == (quorum, model_worst_lag(events, skew_seconds * 1s, quorum))
+    }
+  }
+}
+
 test "disorder within the skew changes nothing, not even the order of the sessions" (
   arrivals: List<Arrival>,
   idle_seconds: Seconds,
