@@ -1,6 +1,7 @@
 #!/usr/bin/env python3
-"""Runs a large, disordered log through the built program, and compares every record with a model
+"""Runs large, disordered logs through the built program, and compares every record with a model
 that sorts the whole log. Times here are in milliseconds."""
+import bisect
 import json
 import os
 import random
@@ -11,6 +12,8 @@ from datetime import datetime, timedelta
 EVENT_COUNT = 200_000
 IDLE = 30_000
 SKEW = 2_000
+PHONE_COUNT = 5_000
+YEAR = 365 * 86_400_000
 
 
 def rfc3339(time):
@@ -31,30 +34,44 @@ def make_log():
         }
 
 
-def end_reason(event, following, newest):
+def with_phones(log, errors):
+    """Gives each event a phone for its clock, and adds that phone's error to its time."""
+    rng = random.Random(2)
+    for event in log:
+        phone = rng.randrange(PHONE_COUNT)
+        yield {**event, "phone": phone, "time": event["time"] + errors.get(phone, 0)}
+
+
+def end_reason(event, following, log_time):
     if event["event"] == "logout":
         return "end_condition"
-    if (following or newest)["time"] - event["time"] > IDLE:
+    if (following or log_time or event)["time"] - event["time"] > IDLE:
         return "idle_timeout"
     if following is None:
         return "end_of_input"
     return "restart" if following["event"] == "login" else None
 
 
-def model(log):
-    late, by_user, newest = [], defaultdict(list), log[0]
+def model(log, clock_field, quorum):
+    """`ranking` has every clock's newest event, and `log_time` is the one at the quorum's place."""
+    late, by_user, ranks, ranking, log_time = [], defaultdict(list), {}, [], None
     for event in log:
-        if event["time"] > newest["time"]:
-            newest = event
-        if newest["time"] - event["time"] <= SKEW:
+        clock, rank = event[clock_field], (-event["time"], event["n"])
+        if clock in ranks:
+            del ranking[bisect.bisect_left(ranking, ranks[clock])]
+        ranks[clock] = min(rank, ranks.get(clock, rank))
+        bisect.insort(ranking, ranks[clock])
+        if len(ranking) >= quorum:
+            log_time = log[ranking[quorum - 1][1]]
+        if log_time is None or log_time["time"] - event["time"] <= SKEW:
             by_user[event["user"]].append(event)
             continue
         late.append({
             "line": event["n"] + 1,
             "user": event["user"],
             "time": rfc3339(event["time"]),
-            "behind_seconds": (newest["time"] - event["time"]) / 1000,
-            "behind_line": newest["n"] + 1,
+            "behind_seconds": (log_time["time"] - event["time"]) / 1000,
+            "behind_line": log_time["n"] + 1,
             "event": event,
         })
 
@@ -64,7 +81,7 @@ def model(log):
         events = []
         for event, following in zip(own, own[1:] + [None]):
             events.append(event)
-            if reason := end_reason(event, following, newest):
+            if reason := end_reason(event, following, log_time):
                 first = events[0]
                 sessions.append({
                     "user": user,
@@ -85,14 +102,35 @@ def by_first_event(sessions):
     return sorted(sessions, key=lambda session: session["events"][0]["n"])
 
 
-log = list(make_log())
-command = [os.environ["PROGRAM"], "--start", 'event = "login"', "--end", 'event = "logout"']
-command += f"--idle {IDLE}ms --skew {SKEW}ms --late late --epoch-unit milliseconds".split()
-text = "".join(json.dumps(event) + "\n" for event in log)
-output = subprocess.run(command, input=text, stdout=subprocess.PIPE, text=True, check=True).stdout
+def run(log, options=""):
+    command = [os.environ["PROGRAM"], "--start", 'event = "login"', "--end", 'event = "logout"']
+    command += f"--idle {IDLE}ms --skew {SKEW}ms --late late --epoch-unit milliseconds".split()
+    text = "".join(json.dumps(event) + "\n" for event in log)
+    output = subprocess.check_output(command + options.split(), input=text, text=True)
+    with open("late") as report:
+        late = [json.loads(line) for line in report]
+    return by_first_event(map(json.loads, output.splitlines())), late
 
-sessions, late = model(log)
-assert late and len({session["end_reason"] for session in sessions}) == 4, "the log is too plain"
-assert by_first_event(map(json.loads, output.splitlines())) == by_first_event(sessions)
-with open("late") as report:
-    assert [json.loads(line) for line in report] == late
+
+def check(log, options="", clock_field="user", quorum=1):
+    sessions, late = model(log, clock_field, quorum)
+    assert len({session["end_reason"] for session in sessions}) == 4, "the log is too plain"
+    assert run(log, options) == (by_first_event(sessions), late)
+    return late
+
+
+log = list(make_log())
+assert check(log), "the log is too plain"
+
+# A few phones are fast, a year ahead or slow, and the quorum is in the thousands.
+errors = {phone: [90_000, YEAR, -600_000][phone % 3] for phone in range(60)}
+wrong = list(with_phones(log, errors))
+late = check(wrong, "--clock-field phone --quorum 2000", "phone", 2000)
+assert {record["event"]["phone"] for record in late} == set(range(2, 60, 3))
+
+# Shifting each of them back gives the records of the true log, apart from the times as logged.
+shifts = "".join(f" --shift {phone}={-error}ms" for phone, error in errors.items())
+sessions, late = run(wrong, "--clock-field phone" + shifts)
+for event in [record["event"] for record in late] + [e for s in sessions for e in s["events"]]:
+    event["time"] -= errors.get(event["phone"], 0)
+assert (sessions, late) == run(list(with_phones(log, {})))
