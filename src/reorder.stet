@@ -37,6 +37,8 @@ pub type Buffer {
   pub readonly arrived: ProofOnly<List<Event>> = proof_only([]),
 }
   claim @skew >= 0s
+  claim @clocks.seen == @arrived
+  claim if @clocks.log_time is some(stamp) { stamp.time <= @newest_time }
   claim is_heap(@held.items(), comes_before)
   claim every event in @held.items() { event.time <= @newest_time }
   claim every event in @held.items() { @arrived.has(event) }
@@ -55,6 +57,7 @@ fn comes_before(a: Event, b: Event) -> Bool {
 pub fn Buffer.new(skew: Duration, quorum: Int) -> Buffer {
   require skew >= 0s and quorum >= 1
   claim result.skew == skew and result.held.is_empty() and result.arrived.size == 0
+  claim result.clocks.quorum == quorum and result.clocks.log_time is none
 
   Buffer { skew, clocks: Clocks(quorum) }
 }
@@ -82,6 +85,8 @@ pub fn Buffer.add(edit self, take event: Event) -> Late? {
   }
 
   claim @newest_time == max(old @newest_time, (old event).time)
+  claim @clocks.quorum == old @clocks.quorum and @log_time() >= (old self).log_time()
+  claim if result is not none { @clocks.log_time == old @clocks.log_time }
 
   // An event that's late doesn't move the log's time.
   @clocks.add(event)

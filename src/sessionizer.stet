@@ -1,9 +1,10 @@
 // Takes events as they arrive, and gives out each session as soon as no later line could change it.
+import ./clocks { is_log_time, quorum_has_passed }
 import ./event { Event }
 import ./grouper { Grouper, copies_in }
 import ./reorder { Buffer, Lag, Late }
 import ./session { Ended }
-import ./sitting { is_cut_needlessly, is_sitting }
+import ./sitting { is_cut_needlessly, is_final_sitting, is_sitting }
 import ./user { User }
 
 pub type Sessionizer {
@@ -37,6 +38,8 @@ pub spec fn Sessionizer.arrived(self) -> [Event] { @buffer.arrived }
 
 pub spec fn Sessionizer.log_time(self) -> Moment { @buffer.log_time() }
 
+pub spec fn Sessionizer.quorum(self) -> Int { @buffer.clocks.quorum }
+
 // How many times the event is in the sessionizer, still to be given out.
 pub spec fn Sessionizer.copies(self, event: Event) -> Int {
   @buffer.held.items().count_of(event) + @grouper.copies(event)
@@ -54,12 +57,20 @@ pub fn Sessionizer.new(idle_timeout: Duration, skew: Duration, quorum: Int) -> S
   claim result.arrived().size == 0 and result.on_time.size == 0 and result.given.size == 0
   claim every event: Event { result.copies(event) == 0 }
   claim result.grouper.idle_timeout == idle_timeout and result.buffer.skew == skew
+  claim result.quorum() == quorum
 
   // Nothing can be late until an event has been read.
   claim every time: Moment { result.log_time() <= time }
 
   buffer = Buffer(skew, quorum)
   Sessionizer { grouper: Grouper(idle_timeout, buffer.settled_time()), buffer }
+}
+
+// The log's time, which decides the timeouts, is past just those times that a quorum has passed.
+pub proof fn Sessionizer.follows_quorum(self, time: Moment) {
+  claim (@log_time() > time) == quorum_has_passed(@arrived(), @quorum(), time.micros())
+
+  @buffer.clocks.has_passed(time.micros())
 }
 
 // Whether the log has events, but too few clocks to have a time.
@@ -147,9 +158,19 @@ pub fn Sessionizer.add(edit self, take event: Event) -> Outcome {
   claim (result is :late(_))
     == ((old self).log_time().micros() - (old event).time.micros() > @buffer.skew.micros())
   claim @buffer.newest_time == max(old @buffer.newest_time, (old event).time)
-  claim @arrived() == (old self).arrived() + [old event]
+
+  // The same, in terms of the log alone: a quorum of clocks have each given an earlier line that's
+  // more than the skew ahead of it.
+  claim @arrived() == (old self).arrived() + [old event] and @quorum() == (old self).quorum()
+  claim (result is :late(_)) == quorum_has_passed(
+    (old self).arrived(),
+    @quorum(),
+    (old event).time.micros() + @buffer.skew.micros(),
+  )
+
+  // A late event names the newest time of the clock at the quorum's place, and its first line.
   claim if result is :late(late) {
-    late.event == old event and late.log_time == old @buffer.clocks.log_time
+    late.event == old event and is_log_time((old self).arrived(), @quorum(), late.log_time)
   }
 
   claim @buffer.skew == old @buffer.skew and @grouper.idle_timeout == old @grouper.idle_timeout
@@ -167,6 +188,8 @@ pub fn Sessionizer.add(edit self, take event: Event) -> Outcome {
 
   claim every each in @given { is_sitting(@on_time, @log_time(), each) }
 
+  proof @buffer.clocks.has_true_time()
+  proof @buffer.clocks.has_passed(event.time.micros() + @buffer.skew.micros())
   if @buffer.add(event) is some(late) { return :late(late) }
   limit = @buffer.settled_time()
   @on_time = proof_only(@on_time + [old event])
@@ -182,10 +205,25 @@ pub fn Sessionizer.add(edit self, take event: Event) -> Outcome {
   :accepted(ended)
 }
 
+// Each time is that of one of its user's events, and none of theirs is after it and the log's time.
+spec fn are_newest_ahead(log: [Event], log_time: Moment, times: Map<User, Moment>) -> Bool {
+  (every user, time in times {
+    any event in log { event.user == user and event.time == time }
+  })
+    and every event in log {
+      event.time <= log_time or (times.get(event.user) is some(time) and time >= event.time)
+    }
+}
+
 // The time of each user's newest event, for the users who have one that's ahead of the log's time.
 fn newest_ahead(buffer: Buffer) -> Map<User, Moment> {
+  claim are_newest_ahead(buffer.held.items(), buffer.log_time(), result)
+
   var times = Map<User, Moment>()
-  for event in buffer.held.unordered() {
+  held = buffer.held.unordered()
+  for at, event in held {
+    invariant are_newest_ahead(held[..at], buffer.log_time(), times)
+
     if event.time <= buffer.log_time() { continue }
     edit newest = times.get_or_insert(event.user, event.time)
     newest = max(newest, event.time)
@@ -201,6 +239,34 @@ fn is_false_timeout(ended: Ended, log_time: Moment, ahead: Map<User, Moment>) ->
   ended.reason is :idle_timeout and not ended.session.is_idle_at(log_time) and not comes_back
 }
 
+proof fn is_kept(
+  log: [Event],
+  now: Moment,
+  log_time: Moment,
+  ahead: Map<User, Moment>,
+  ended: Ended,
+) {
+  require is_sitting(log, now, ended), ended.reason is not :end_of_input
+  require are_newest_ahead(log, log_time, ahead), not is_false_timeout(ended, log_time, ahead)
+  claim is_final_sitting(log, log_time, ended)
+
+  sitting.is_final(log, now, log_time, ended)
+}
+
+proof fn is_left_open(
+  log: [Event],
+  now: Moment,
+  log_time: Moment,
+  ahead: Map<User, Moment>,
+  ended: Ended,
+  after: Ended,
+) {
+  require is_sitting(log, now, ended), ended.session.idle_timeout >= 0s
+  require are_newest_ahead(log, log_time, ahead), is_false_timeout(ended, log_time, ahead)
+  require after.session == ended.session, after.reason is :end_of_input
+  claim is_final_sitting(log, log_time, after)
+}
+
 // Call this at the end of the input. It returns every session that hasn't been given out.
 pub fn Sessionizer.finish(take self) -> List<Ended> {
   claim every event: Event { copies_in(result, event) == (old self).copies(event) }
@@ -211,7 +277,9 @@ pub fn Sessionizer.finish(take self) -> List<Ended> {
     copies_in(old @given + result, event) == (old @on_time).count_of(event)
   }
 
-  claim every each in old @given + result { is_sitting(old @on_time, (old self).log_time(), each) }
+  claim every each in old @given + result {
+    is_final_sitting(old @on_time, (old self).log_time(), each)
+  }
 
   claim every each in old @given + result { not is_cut_needlessly(old @on_time, each.session) } by {
     // Each reason, if it's true, rules that out.
@@ -219,22 +287,51 @@ pub fn Sessionizer.finish(take self) -> List<Ended> {
   }
 
   spec on_time = @on_time
+  log_time = @buffer.log_time()
+  ahead = newest_ahead(@buffer)
+  prove every event in on_time { event.time <= log_time or @buffer.held.items().has(event) }
+  prove every event in @buffer.held.items() { on_time.has(event) }
+  prove are_newest_ahead(on_time, log_time, ahead)
+  prove every each in @given { is_final_sitting(on_time, log_time, each) } by {
+    sitting.is_final(on_time, @grouper.now, log_time, each)
+  }
+
   var buffer = take @buffer, grouper = take @grouper
   limit = buffer.newest_time
-  log_time = buffer.log_time()
-  ahead = newest_ahead(buffer)
   grouped = group_until(edit buffer, edit grouper, limit)
+  still_open = grouper.finish()
+  prove every each in grouped { is_sitting(on_time, limit, each) } by {
+    sitting.order_is_ignored(grouper.placed, on_time, limit, each)
+  }
+
+  prove every each in still_open { is_final_sitting(on_time, log_time, each) } by {
+    sitting.order_is_ignored(grouper.placed, on_time, limit, each)
+    sitting.is_final(on_time, limit, log_time, each)
+  }
+
+  spec all = grouped
   var ended = List<Ended>(), left_open = List<Ended>()
-  for each in take grouped {
+  for at, each in take grouped {
+    invariant every event: Event {
+      copies_in(ended, event) + copies_in(left_open, event) == copies_in(all[..at], event)
+    }
+
+    invariant every done in ended + left_open {
+      is_final_sitting(on_time, log_time, done)
+        and done.session.idle_timeout == grouper.idle_timeout
+    }
+
     if is_false_timeout(each, log_time, ahead) {
       left_open.push(each.at_end_of_input())
+      proof is_left_open(on_time, limit, log_time, ahead, all[at], left_open[left_open.size - 1])
     } else {
+      proof is_kept(on_time, limit, log_time, ahead, each)
       ended.push(each)
     }
   }
 
-  // Those were quieter than any that the grouper still has, so they come first.
+  // Those were quieter than any that the grouper still had, so they come first.
   ended.append(left_open)
-  ended.append(grouper.finish())
+  ended.append(still_open)
   ended
 }

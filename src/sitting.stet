@@ -60,6 +60,25 @@ pub spec fn is_sitting(log: [Event], now: Moment, ended: Ended) -> Bool {
     and has_true_reason(log, now, ended)
 }
 
+// The same, once the whole log has been read and its time has stopped at `log_time`. Events may be
+// ahead of that time, and then they can only end their own user's sessions.
+pub spec fn is_final_sitting(log: [Event], log_time: Moment, ended: Ended) -> Bool {
+  opaque
+  session = ended.session
+  last = session.last()
+  comes_back = any event in log { follows(event, last) }
+  is_unbroken(log, session) and match ended.reason {
+    :end_condition => last.is_end
+    :idle_timeout => (comes_back or has_timed_out(session, log_time)) and every event in log {
+      if follows(event, last) { has_timed_out(session, event.time) }
+    }
+    :restart => any next in log {
+      is_next(log, last, next) and next.is_start and not has_timed_out(session, next.time)
+    }
+    :end_of_input => not comes_back and not has_timed_out(session, log_time)
+  }
+}
+
 // The harm, whatever reason is given: the user came back in time, and nothing had ended the sitting
 // or started another, yet the session stopped short of that event.
 pub spec fn is_cut_needlessly(log: [Event], session: Session) -> Bool {
@@ -74,9 +93,21 @@ pub spec fn is_cut_needlessly(log: [Event], session: Session) -> Bool {
 
 // ## Lemmas
 
-pub proof fn has_cause(log: [Event], now: Moment, ended: Ended) {
-  require is_sitting(log, now, ended)
+pub proof fn has_cause(log: [Event], log_time: Moment, ended: Ended) {
+  require is_final_sitting(log, log_time, ended)
   claim not is_cut_needlessly(log, ended.session)
+}
+
+// A sitting is final unless its reason rests on how far `now` is from the log's time.
+pub proof fn is_final(log: [Event], now: Moment, log_time: Moment, ended: Ended) {
+  require is_sitting(log, now, ended)
+  require if ended.reason is :end_of_input { now >= log_time }
+  require if ended.reason is :idle_timeout and now > log_time {
+    has_timed_out(ended.session, log_time)
+      or any event in log { follows(event, ended.session.last()) }
+  }
+
+  claim is_final_sitting(log, log_time, ended)
 }
 
 // `longer` has the log's events, and any others belong after all that happened up to `now`.
