@@ -164,6 +164,10 @@ fn Run.add_lines(edit self, edit log: io.Reader) -> io.Error? {
   }
 
   while log.buffered().has('\n') or not is_stopping() {
+    // A skipped line stays counted, even if a later line's write fails.
+    invariant @skipped_count >= old @skipped_count
+    invariant (@skipped_count > old @skipped_count) == LogFormat.read failed _
+
     line = (log.read_line() catch e { return e }) else break
 
     // A cancel mustn't drop a record that has already left the sessionizer.
