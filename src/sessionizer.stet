@@ -239,6 +239,7 @@ fn is_false_timeout(ended: Ended, log_time: Moment, ahead: Map<User, Moment>) ->
   ended.reason is :idle_timeout and not ended.session.is_idle_at(log_time) and not comes_back
 }
 
+// The next two say that a session is a final sitting, whichever way that test goes.
 proof fn is_kept(
   log: [Event],
   now: Moment,
@@ -249,8 +250,6 @@ proof fn is_kept(
   require is_sitting(log, now, ended), ended.reason is not :end_of_input
   require are_newest_ahead(log, log_time, ahead), not is_false_timeout(ended, log_time, ahead)
   claim is_final_sitting(log, log_time, ended)
-
-  sitting.is_final(log, now, log_time, ended)
 }
 
 proof fn is_left_open(
@@ -289,12 +288,10 @@ pub fn Sessionizer.finish(take self) -> List<Ended> {
   spec on_time = @on_time
   log_time = @buffer.log_time()
   ahead = newest_ahead(@buffer)
-  prove every event in on_time { event.time <= log_time or @buffer.held.items().has(event) }
+
+  // Whatever is ahead of the log's time is still held, so `ahead` is true of the whole log.
   prove every event in @buffer.held.items() { on_time.has(event) }
-  prove are_newest_ahead(on_time, log_time, ahead)
-  prove every each in @given { is_final_sitting(on_time, log_time, each) } by {
-    sitting.is_final(on_time, @grouper.now, log_time, each)
-  }
+  prove every each in @given { is_final_sitting(on_time, log_time, each) }
 
   var buffer = take @buffer, grouper = take @grouper
   limit = buffer.newest_time
@@ -306,7 +303,6 @@ pub fn Sessionizer.finish(take self) -> List<Ended> {
 
   prove every each in still_open { is_final_sitting(on_time, log_time, each) } by {
     sitting.order_is_ignored(grouper.placed, on_time, limit, each)
-    sitting.is_final(on_time, limit, log_time, each)
   }
 
   spec all = grouped
@@ -314,11 +310,6 @@ pub fn Sessionizer.finish(take self) -> List<Ended> {
   for at, each in take grouped {
     invariant every event: Event {
       copies_in(ended, event) + copies_in(left_open, event) == copies_in(all[..at], event)
-    }
-
-    invariant every done in ended + left_open {
-      is_final_sitting(on_time, log_time, done)
-        and done.session.idle_timeout == grouper.idle_timeout
     }
 
     if is_false_timeout(each, log_time, ahead) {

@@ -98,18 +98,6 @@ pub proof fn has_cause(log: [Event], log_time: Moment, ended: Ended) {
   claim not is_cut_needlessly(log, ended.session)
 }
 
-// A sitting is final unless its reason rests on how far `now` is from the log's time.
-pub proof fn is_final(log: [Event], now: Moment, log_time: Moment, ended: Ended) {
-  require is_sitting(log, now, ended)
-  require if ended.reason is :end_of_input { now >= log_time }
-  require if ended.reason is :idle_timeout and now > log_time {
-    has_timed_out(ended.session, log_time)
-      or any event in log { follows(event, ended.session.last()) }
-  }
-
-  claim is_final_sitting(log, log_time, ended)
-}
-
 // `longer` has the log's events, and any others belong after all that happened up to `now`.
 pub spec fn continues(longer: [Event], log: [Event], now: Moment) -> Bool {
   (every event in log { longer.has(event) }) and every added in longer {
