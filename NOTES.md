@@ -1,7 +1,11 @@
 # Notes
 
 ## Open questions
-None.
+- Should `--skipped` always refuse a file that isn't empty or an earlier file of skipped lines, as
+  `--late` does? Its ticket says that each run starts the file afresh, but rule 7 protects the log.
+  So for now it refuses one only when the log comes through a pipe, where that file may be the log.
+  That leaves `--skipped mon.jsonl tue.jsonl` emptying Monday's log, and means that a piped run
+  won't replace a file of notes.
 
 ## Rules that must always hold
 1. No event is lost or repeated, however wrong the clocks are: each is in exactly one session, or in
@@ -14,7 +18,8 @@ None.
 5. An event is late only if `--quorum` different clocks have each given an earlier line that's more
    than the skew ahead of it, and then it always is.
 6. A sitting is never cut in two without cause, and the reason given for its end is true.
-7. The log that's being read is never overwritten, unless it's behind a pipe and rule 10 allows it.
+7. The log that's being read is never overwritten, unless it's behind a pipe, and either rule 10
+   allows it or it's an earlier file of skipped lines that's given as `--skipped` again.
 8. `a != b` and `not a = b` give the same sessions, whatever the fields are and whatever the event
    holds. So do `not in`, `not like`, `not contains` and `not starts_with`, and `not` before their
    plain forms.
@@ -23,6 +28,8 @@ None.
     report. The file that standard error goes to is the shell's to open, and isn't looked into.
 11. Two numeric ids with the same whole value, up to 30 digits, are one user. Two with different
     values never are.
+12. Unless a write fails, every line that's skipped is in the `--skipped` file exactly once, and no
+    other line is.
 
 ## Other rules
 - An event whose user has no open session opens one, even if it doesn't meet the start condition.
@@ -82,11 +89,21 @@ None.
   that a second Ctrl-C ends it at once, and loses what's left.
 - A line that a signal or a read error cuts short is dropped, unless all of its object had come.
 - If a write fails, the tool stops there with 3, or with 141 if the sessions' reader has gone away,
-  even after a signal. Both outputs may then be incomplete.
-- The tool refuses to run if any two of the log, the late report and standard output are one file.
-  It also refuses if standard error is the log, and then exits with 2 and no message.
-- If standard error is the late report's file, the records and the messages share it, and it's
-  emptied only if the shell did that.
+  even after a signal. Any output may then be incomplete.
+- The tool refuses to run if any two of the log, the late report, the `--skipped` file and standard
+  output are one regular file, or if `--skipped` is the pipe that the log comes through. It also
+  refuses if standard error is the log, and then exits with 2 and no message.
+- If standard error is the late report's file or the `--skipped` file, the records and the messages
+  share it, and it's emptied only if the shell did that.
 - A `--late` file that can't be read is refused even if it's empty.
 - A first line that repeats one of a late record's six names isn't a report's. The names may be in
   any order and have any values, and a byte-order mark may come before the object.
+- A skipped line's record is written as soon as the line has been read, just after its message. A
+  blank line, a late event and a line that's dropped for being cut short have none.
+- A skipped line's `text` leaves out a byte-order mark that starts the log, and keeps a CR that no
+  LF follows. Its `reason` has a field's name as it is, even where the message escapes a character
+  that a terminal would act on.
+- A run that's refused, or whose log can't be opened, changes neither the late report nor the
+  `--skipped` file. If one of them can't be created, the other isn't emptied.
+- An earlier file of skipped lines is known by its first line, as a report is, but with the three
+  names `line`, `reason` and `text`.
