@@ -1,4 +1,4 @@
-// The two outputs' records, each a line of JSON.
+// The three outputs' records, each a line of JSON.
 import decimal
 import json
 import ./reorder { Late }
@@ -26,6 +26,11 @@ pub fn late_line(late: Late) -> Text {
     .raw("behind_seconds", seconds(late.behind()))
     .put("behind_line", late.log_time.line)
     .raw("event", late.event.json)
+  record.finish() + "\n"
+}
+
+pub fn skipped_line(number: Int, reason: Str, line: [u8]) -> Text {
+  record = json.object().put("line", number).put("reason", reason).put("text", line.utf8_lossy())
   record.finish() + "\n"
 }
 
