@@ -25,6 +25,7 @@ data Options {
   idle: Span,  // the longest gap within a session, such as 30m
   skew: Span,  // how far out of order an event may be, such as 5s
   late: cli.File,  // where to write the events that are later than that
+  skipped: cli.File?,  // where to write the lines that aren't events
   user_field: Text = "user",  // the field that says whose event it is
   time_field: Text = "time",  // the field that says when it happened
   epoch_unit: EpochUnit = :seconds,  // what a time counts if it's a number
@@ -58,6 +59,7 @@ type Run {
   format: LogFormat,
   sessionizer: Sessionizer,
   late_report: read io.File,
+  skipped_file: read io.File?,
   line_count: Int = 0,
   skipped_count: Int = 0,
   late_count: Int = 0,
@@ -103,6 +105,17 @@ fn Run.add_late(edit self, take late: Late) {
   @furthest_behind = late
 }
 
+fn skipped_file_failure(e: io.Error) -> Failure {
+  :write_failed("can't write the skipped lines: {e}")
+}
+
+fn Run.skip(edit self, line: [u8], reason: Str) {
+  @skipped_count += 1
+  warn("line {@line_count} was skipped: {reason}")
+  file = @skipped_file else return
+  file.add(records.skipped_line(@line_count, reason, line)) catch e { fail skipped_file_failure(e) }
+}
+
 fn Run.add_line(edit self, line: [u8]) {
   // Unless the line is blank, it's read under its own number.
   claim @line_count == old @line_count + 1
@@ -124,8 +137,7 @@ fn Run.add_line(edit self, line: [u8]) {
   @line_count += 1
   if line.trim().is_empty() { return }
   event = @format.read(@line_count, line) catch problem {
-    @skipped_count += 1
-    return warn("line {@line_count} was skipped: {@format.describe(problem)}")
+    return @skip(line, @format.describe(problem))
   }
 
   match @sessionizer.add(event) {
@@ -207,6 +219,7 @@ fn group_log(
   format: LogFormat,
   edit log: io.Reader,
   late_report: io.File,
+  skipped_file: io.File?,
 ) -> Int {
   // However the reading stopped, the open sessions are written, unless a write has already failed.
   claim after Run.add_lines(_, _) returned _ { Run.finish called or Run.add_line failed _ }
@@ -227,7 +240,7 @@ fn group_log(
   }
 
   sessionizer = Sessionizer(options.idle, options.skew, options.quorum)
-  var run = Run { format, sessionizer, late_report }
+  var run = Run { format, sessionizer, late_report, skipped_file }
   read_error = run.add_lines(edit log)
 
   // Reading may have stopped in the middle of a line, or just short of its newline.
@@ -280,6 +293,33 @@ fn open_log(path: Path?, late_path: Path) -> io.Reader {
   }
 
   io.reader_or_stdin(path)
+}
+
+fn check_not_late_path(skipped: Path, late: Path) {
+  is_late = match io.stat(skipped) {
+    some(existing) => is_one_file(existing, io.stat(late))
+    none => io.is_within(skipped, late) and io.is_within(late, skipped)  // Both would create it.
+  }
+
+  if is_late {
+    fail Failure.bad_option("--skipped and --late are the same file")
+  }
+}
+
+// Refuses a --skipped file that would spoil another of the run's streams, or be spoiled by it.
+fn check_skipped_path(path: Path, log_path: Path?, late_path: Path) {
+  check_not_late_path(path, late_path)
+  skipped = io.stat(path) else return
+  log = io.stat(log_path else "/dev/stdin")
+
+  // In the log's own pipe, each record would come back as another line to skip.
+  if skipped.kind is :file | :pipe and log is some(source) and source.is_same_file(skipped) {
+    fail Failure.bad_option("--skipped is the log itself")
+  }
+
+  if is_one_file(skipped, io.stat("/dev/stdout")) {
+    fail Failure.bad_option("--skipped is where the sessions are going")
+  }
 }
 
 // Whether what has been read of a file shows that it's empty or an earlier report.
@@ -348,20 +388,34 @@ fn create_late_report(path: Path) -> io.File {
   file_changes.create(path)
 }
 
+// Like the late report, it's written through standard error if that goes to the same file.
+fn create_skipped_file(path: Path, late_path: Path) -> io.File {
+  // A link to a missing file shows that it's the late report only now that that exists.
+  check_not_late_path(path, late_path)
+  is_shared = is_one_file(io.stat(path), io.stat("/dev/stderr"))
+  file_changes.create(if is_shared { "/dev/stderr" } else { path })
+}
+
 // Returns 1 if any line was skipped, and otherwise 0.
 fn sessionize(options: Options) -> u8 {
   // The log is grouped once, and the tool doesn't succeed or end by a signal until that's done.
   claim group_log.calls.size <= 1
-  claim before group_log(given, _, _, _) { given == options }
+  claim before group_log(given, _, _, _, _) { given == options }
   claim before Signals.exit_with_signal(_) { group_log returned _ }
   claim if succeeds { group_log returned _ and io.File.close returned _ }
   claim if succeeds {
     result == if LogFormat.read failed _ { 1 } else { 0 }
   }
 
-  // No file is changed but the late report, and not until it's known not to be the log.
+  // No file is changed but the late report and --skipped, and not until neither is the log.
   claim before create_late_report(path) { open_log(options.log?.path(), path) returned _ }
-  claim never uses files except [files.read, create_late_report, io.File.add, io.File.close]
+  claim never uses files except [
+    files.read,
+    create_late_report,
+    create_skipped_file,
+    io.File.add,
+    io.File.close,
+  ]
 
   format = LogFormat {
     user_field: options.user_field,
@@ -378,19 +432,40 @@ fn sessionize(options: Options) -> u8 {
     fail Failure.read_failed("{e}")
   }
 
+  skipped_path = options.skipped?.path()
+  if skipped_path is some(path) {
+    check_skipped_path(path, options.log?.path(), options.late.path()) catch io.Error(e) {
+      fail skipped_file_failure(e)
+    }
+  }
+
   late_report = create_late_report(options.late.path()) catch io.Error(e) {
     fail late_report_failure(e)
+  }
+
+  var skipped_file: io.File? = none
+  if skipped_path is some(path) {
+    skipped_file = create_skipped_file(path, options.late.path()) catch io.Error(e) {
+      fail skipped_file_failure(e)
+    }
   }
 
   // A failure is carried out as a value, since a signal would otherwise replace its exit code.
   var skipped_count = 0
   (failure, signal) = sockets.until_signal([:int, :term, :hup], forever, () => {
-    skipped_count = group_log(options, format, edit log, late_report) catch e { return some(e) }
+    skipped_count = group_log(options, format, edit log, late_report, skipped_file) catch e {
+      return some(e)
+    }
+
     none
   })
 
   if failure is some(e) { fail e }
   late_report.close() catch e { fail late_report_failure(e) }
+  if take skipped_file is some(file) {
+    file.close() catch e { fail skipped_file_failure(e) }
+  }
+
   if signal is some(received) { Signals.exit_with_signal(received) }
   if skipped_count > 0 { 1 } else { 0 }
 }
