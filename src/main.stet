@@ -8,7 +8,7 @@ import system
 import tasks
 import ./condition { Condition }
 import ./log_format { EpochUnit, LogFormat }
-import ./records
+import ./records { Report }
 import ./reorder { Late }
 import ./session { Ended }
 import ./sessionizer { Sessionizer }
@@ -306,6 +306,10 @@ fn check_not_late_path(skipped: Path, late: Path) {
   }
 }
 
+fn skipped_path_refused(problem: Str) -> Failure {
+  :bad_option("--skipped may be the log that's piped in: {problem}, so remove it or choose another")
+}
+
 // Refuses a --skipped file that would spoil another of the run's streams, or be spoiled by it.
 fn check_skipped_path(path: Path, log_path: Path?, late_path: Path) {
   check_not_late_path(path, late_path)
@@ -320,27 +324,39 @@ fn check_skipped_path(path: Path, log_path: Path?, late_path: Path) {
   if is_one_file(skipped, io.stat("/dev/stdout")) {
     fail Failure.bad_option("--skipped is where the sessions are going")
   }
+
+  // There's no telling which file is behind a pipe, so only its contents can protect that one.
+  is_piped = not (log?.kind == :file or log?.kind == :char_device)
+  if is_piped and skipped.kind is :file and not is_one_file(skipped, io.stat("/dev/stderr")) {
+    may_replace = is_replaceable(path, :skipped) catch e {
+      fail skipped_path_refused("can't read {e}")
+    }
+
+    if not may_replace {
+      fail skipped_path_refused("{json.quote(path.display())} isn't a file of skipped lines")
+    }
+  }
 }
 
 // Whether what has been read of a file shows that it's empty or an earlier report.
-spec fn was_seen_to_be_replaceable(path: Path) -> Bool {
+spec fn was_seen_to_be_replaceable(path: Path, report: Report) -> Bool {
   every contents: List<u8> {
     if io.holds(path.display(), contents) {
-      contents.is_empty() or records.starts_late_report(contents[..contents.find_or_end('\n')])
+      contents.is_empty() or records.starts_report(report, contents[..contents.find_or_end('\n')])
     }
   }
 }
 
 // Whether a regular file is empty or an earlier report.
-fn is_replaceable(path: Path) -> Bool {
-  claim if succeeds and result { was_seen_to_be_replaceable(path) }
+fn is_replaceable(path: Path, report: Report) -> Bool {
+  claim if succeeds and result { was_seen_to_be_replaceable(path, report) }
   claim never uses files except [files.read]
 
   var file = io.reader(path), searched = 0
   if file.fill(4096) == 0 { return true }
 
   // Some other kind of file may be one huge line, which needn't be read.
-  if not records.may_start_late_report(file.buffered()) { return false }
+  if not records.may_start_report(report, file.buffered()) { return false }
   while not file.buffered()[searched..].has('\n') {
     invariant file.name == path.display() and file.end == system.no_limit and file.position() == 0
     invariant every contents: List<u8> {
@@ -352,7 +368,7 @@ fn is_replaceable(path: Path) -> Bool {
     if file.fill(searched + 1) == searched { break }
   }
 
-  records.starts_late_report(file.buffered().cut('\n').0)
+  records.starts_report(report, file.buffered().cut('\n').0)
 }
 
 fn late_path_refused(problem: Str) -> Failure {
@@ -370,7 +386,7 @@ fn create_late_report(path: Path) -> io.File {
   claim before file_changes.create(created) {
     created.bytes == "/dev/stderr".bytes
       or (any io.stat(seen) returned stat { seen.bytes == path.bytes and stat?.kind != :file })
-      or was_seen_to_be_replaceable(path)
+      or was_seen_to_be_replaceable(path, :late)
   }
 
   claim file_changes.create.calls.size <= 1
@@ -379,7 +395,7 @@ fn create_late_report(path: Path) -> io.File {
   existing = io.stat(path)
   if is_one_file(existing, io.stat("/dev/stderr")) { return file_changes.create("/dev/stderr") }
   if existing?.kind == :file {
-    may_replace = is_replaceable(path) catch e { fail late_path_refused("can't read {e}") }
+    may_replace = is_replaceable(path, :late) catch e { fail late_path_refused("can't read {e}") }
     if not may_replace {
       fail late_path_refused("{json.quote(path.display())} isn't an earlier report")
     }

@@ -1045,3 +1045,51 @@ test "skipped lines and late events don't share a file, even a new one" with sce
     expect read_file("late") == late_record()
   })
 }
+
+fn may_be_piped_log(problem: Str) -> CommandResult {
+  message = "--skipped may be the log that's piped in: {problem}, so remove it or choose another"
+  CommandResult { exit_code: 2, stderr: "sessionize: {message}\n" }
+}
+
+test "the skipped lines don't replace a file that may be piped in" with scenarios {
+  with_tool(() => {
+    write_file("late", late_record())
+    for contents in [
+      sample_log(),
+      late_record(),
+      lines(["oops", no_user_record]),
+      object_of(["line", "reason"]),
+      object_of(["line", "reason", "user"]),
+      object_of(["line", "reason", "text", "user"]),
+    ] {
+      write_file("skipped", contents)
+      expect run_command(keeping, input: contents)
+        == may_be_piped_log(`"skipped" isn't a file of skipped lines`)
+      expect read_file("skipped") == contents and read_file("late") == late_record()
+    }
+
+    file_details.chmod("skipped", 0o200)
+    expect run_command(keeping, input: login)
+      == may_be_piped_log(`can't read "skipped": access is denied`)
+  })
+}
+
+test "a piped command can be repeated, whatever it skipped" (line: List<u8>) with scenarios {
+  with_tool(() => {
+    write_file("skipped", each("", "sessionize: line 1 was skipped: it isn't a JSON object\n"))
+    log = concat(["x", line])
+    first = run_command(keeping, input: log)
+    kept = read_file("skipped") else ""
+    expect first.exit_code == 1 and kept.starts_with(`{"line":1,`)
+    expect run_command(keeping, input: log) == first and read_file("skipped") == kept
+  })
+}
+
+test "if the log is a file, the skipped lines replace whatever was there" with scenarios {
+  with_tool(() => {
+    write_file("skipped", "some notes\n".repeat(100))
+    write_file("log", lines([login, `{"time":11}`]))
+    expect run_command("{keeping} log").exit_code == 1
+    expect read_file("skipped") == lines([no_user_record])
+  })
+}

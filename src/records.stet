@@ -34,27 +34,31 @@ pub fn skipped_line(number: Int, reason: Str, line: [u8]) -> Text {
   record.finish() + "\n"
 }
 
-const late_names: List<Text> = ["line", "user", "time", "behind_seconds", "behind_line", "event"]
+// The files that a run writes, with the members of their records.
+pub table Report | names: List<Text> {
+  late           | ["line", "user", "time", "behind_seconds", "behind_line", "event"]
+  skipped        | ["line", "reason", "text"]
+}
 
 // A report that was shared with standard error may begin with a message.
-pub fn starts_late_report(first_line: [u8]) -> Bool {
-  first_line.starts_with("sessionize: ") or is_late_record(first_line)
+pub fn starts_report(report: Report, first_line: [u8]) -> Bool {
+  first_line.starts_with("sessionize: ") or is_record(report, first_line)
 }
 
 // Returns false if no line that begins like this starts a report, however it goes on.
-pub fn may_start_late_report(start: [u8]) -> Bool {
+pub fn may_start_report(report: Report, start: [u8]) -> Bool {
   text = (start.strip_prefix("\u{feff}") else start).trim_start()
-  text.is_empty() or text.starts_with("\{") or starts_late_report(start)
+  text.is_empty() or text.starts_with("\{") or starts_report(report, start)
 }
 
-fn is_late_record(line: [u8]) -> Bool {
+fn is_record(report: Report, line: [u8]) -> Bool {
   // The event in a record may repeat a name, and be nested to any depth.
   options = json.Options { allow_duplicates: true, keep_deeper_raw: true }
   document = json.parse_with(line, options) catch _ { return false }
   root = document.root()
   root.as_object() is some(members)
-    and members.count() == late_names.size
-    and late_names.all(name => root.get(name) is not none)
+    and members.count() == report.names.size
+    and report.names.all(name => root.get(name) is not none)
 }
 
 fn seconds(duration: Duration) -> Text {
