@@ -371,13 +371,24 @@ fn is_replaceable(path: Path, report: Report) -> Bool {
   records.starts_report(report, file.buffered().cut('\n').0)
 }
 
+// Fails if the --skipped file couldn't be created, but doesn't empty it. A pipe or a device isn't
+// tried, since its reader would see it close.
+fn try_skipped_path(path: Path) {
+  claim never uses files except [files.read, io.open_to_write]
+
+  existing = io.stat(path)
+  if existing is some(stat) and stat.kind is not :file | :folder { return }
+  if is_one_file(existing, io.stat("/dev/stderr")) { return }
+  _ = io.open_to_write(path, durable: false)
+}
+
 fn late_path_refused(problem: Str) -> Failure {
   :bad_option("--late: {problem}, so remove it or choose another")
 }
 
 // If standard error goes to the report's file, the report is written through it too. Opened twice,
 // the file would have a position for each, and the messages would land on top of the records.
-fn create_late_report(path: Path) -> io.File {
+fn create_late_report(path: Path, skipped_path: Path?) -> io.File {
   claim before file_changes.create(created) {
     created.bytes == path.bytes or created.bytes == "/dev/stderr".bytes
   }
@@ -390,7 +401,7 @@ fn create_late_report(path: Path) -> io.File {
   }
 
   claim file_changes.create.calls.size <= 1
-  claim never uses files except [files.read, file_changes.create]
+  claim never uses files except [files.read, file_changes.create, try_skipped_path]
 
   existing = io.stat(path)
   if is_one_file(existing, io.stat("/dev/stderr")) { return file_changes.create("/dev/stderr") }
@@ -398,6 +409,11 @@ fn create_late_report(path: Path) -> io.File {
     may_replace = is_replaceable(path, :late) catch e { fail late_path_refused("can't read {e}") }
     if not may_replace {
       fail late_path_refused("{json.quote(path.display())} isn't an earlier report")
+    }
+
+    // A mistyped --skipped mustn't cost the last run's report.
+    if skipped_path is some(other) {
+      try_skipped_path(other) catch e { fail skipped_file_failure(e) }
     }
   }
 
@@ -424,7 +440,7 @@ fn sessionize(options: Options) -> u8 {
   }
 
   // No file is changed but the late report and --skipped, and not until neither is the log.
-  claim before create_late_report(path) { open_log(options.log?.path(), path) returned _ }
+  claim before create_late_report(path, _) { open_log(options.log?.path(), path) returned _ }
   claim never uses files except [
     files.read,
     create_late_report,
@@ -455,7 +471,7 @@ fn sessionize(options: Options) -> u8 {
     }
   }
 
-  late_report = create_late_report(options.late.path()) catch io.Error(e) {
+  late_report = create_late_report(options.late.path(), skipped_path) catch io.Error(e) {
     fail late_report_failure(e)
   }
 

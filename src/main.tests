@@ -1093,3 +1093,25 @@ test "if the log is a file, the skipped lines replace whatever was there" with s
     expect read_file("skipped") == lines([no_user_record])
   })
 }
+
+test "a file that can't be created doesn't cost the other one" with scenarios {
+  with_tool(() => {
+    write_file("late", late_record())
+    write_file("skipped", lines([no_user_record]))
+    write_file("locked", "")
+    file_details.chmod("locked", 0o400)
+    io.make_folders("folder")
+    path = each("missing/file", "log/file", "locked", "folder")
+    result = run_command("{keeping} {each("--skipped", "--late")} {path} log")
+    expect result.exit_code == 3 and result.stdout == "" and result.stderr.contains(path)
+    expect read_file("late") == late_record() and read_file("skipped") == lines([no_user_record])
+  })
+}
+
+test "a run that's refused doesn't create the file of skipped lines" with scenarios {
+  with_tool(() => {
+    write_file("late", sample_log())
+    expect run_command("{keeping} {each("log", "missing")}").exit_code == 2
+    expect read_file("skipped") is none
+  })
+}
