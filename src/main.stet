@@ -245,7 +245,11 @@ fn group_log(
 
   // Reading may have stopped in the middle of a line, or just short of its newline.
   rest = log.buffered()
-  if log_format.is_whole_object(rest) { tasks.uncanceled(forever, () => run.add_line(rest)) }
+  if log_format.is_whole_object(rest) {
+    // As in `read_line`, a byte-order mark isn't part of the first line.
+    line = if run.line_count == 0 { rest.strip_prefix("\u{feff}") else rest } else { rest }
+    tasks.uncanceled(forever, () => run.add_line(line))
+  }
 
   skipped_count = run.skipped_count
   run.finish()

@@ -1115,3 +1115,83 @@ test "a run that's refused doesn't create the file of skipped lines" with scenar
     expect read_file("skipped") is none
   })
 }
+
+table Sample | text: Text                     | reason: Text {
+  event      | `{"time":100,"user":"ann"}`    | ""
+  earlier    | `{"time":1,"user":"bob"}`      | ""
+  blank      | ""                             | ""
+  prose      | `disk "c:\" is full`           | "it isn't JSON in UTF-8"
+  list       | "[1, 2]"                       | "it isn't a JSON object"
+  no_user    | `{"time":1,"user":""}`         | `it has no "user"`
+  bad_user   | `{"time":1,"user":true}`       | `its "user" isn't a text or a number`
+  no_time    | `{"user":"ann"}`               | `it has no "time"`
+  bad_time   | `{"time":"noon","user":"ann"}` | `its "time" isn't a time such as 2027-01-07T09:30:00Z, or seconds since 1970`
+  shifted    | `{"time":1,"user":"eve"}`      | `--shift moves its "time" outside the years 0 to 9999`
+}
+
+data Logged { sample: Sample, is_padded: Bool, has_cr: Bool }
+
+test "the file has just the skipped lines, and nothing else changes" (logged: List<Logged>)
+    with scenarios {
+  with_tool(() => {
+    var log = "", expected = List<(Int, Text, Text)>()
+    for index, line in logged {
+      text = if line.is_padded { " {line.sample.text}\t " } else { line.sample.text }
+      log.add(if line.has_cr { "{text}\r\n" } else { "{text}\n" })
+      if not line.sample.reason.is_empty() { expected.push((index + 1, line.sample.reason, text)) }
+    }
+
+    without = run_command("{usual} --shift eve=9000y", input: log)
+    late = read_file("late")
+    expect run_command("{keeping} --shift eve=9000y", input: log) == without
+    expect read_file("late") == late
+
+    kept = (read_file("skipped") else panic("there's no file")).lines().map(line => {
+      record = json.parse(line)
+      (record.at("line").int(), copy record.at("reason").text(), copy record.at("text").text())
+    })
+
+    expect kept == expected
+  })
+}
+
+test "wherever a signal cuts the log, each whole line that's skipped is kept" with scenarios {
+  with_tool(() => {
+    log = "\{\"time\":11}\r\noops\n\{\"time\":12}\n"
+    mark = each("", "\u{feff}")
+    for size in 0..=log.size {
+      received = log[..size]
+      whole_size = if received.trim().ends_with("}") {
+        size
+      } else {
+        (received.find_last('\n') else -1) + 1
+      }
+
+      expected = run_command("{usual} --skipped expected", input: mark + log[..whole_size])
+
+      process = start_command(keeping)
+      process.type_text(mark + received)
+      scenarios.wait(100ms)
+      process.signal(:term)
+      expect process.wait_for_exit(1s) == 143
+      expect (size, process.stderr(), read_file("skipped"))
+        == (size, expected.stderr, read_file("expected"))
+    }
+  })
+}
+
+test "a record that can't be written stops the tool" with scenarios {
+  with_tool(() => {
+    process = start_command(keeping)
+    process.type_text(lines([login, `{"time":11}`]))
+    expect becomes_true(1s, () => read_file("skipped") == lines([no_user_record]))
+    scenarios.main_host().edit_disk(disk => { disk.free_bytes = 0 })
+    process.type_text(lines(["oops", logout, stray]))
+    expect process.wait_for_exit(1s) == 3 and process.stdout() == ""
+    expect process.stderr() == lines([
+      `sessionize: line 2 was skipped: it has no "user"`,
+      "sessionize: line 3 was skipped: it isn't JSON in UTF-8",
+      `sessionize: can't write the skipped lines: "skipped": the disk is full`,
+    ])
+  })
+}
