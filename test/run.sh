@@ -91,7 +91,39 @@ mkdir folder
 expect_exit 2 sessionize --late late folder
 expect_text late '"behind_line":2'
 
+# The skipped lines never replace the log, under any name or behind a pipe.
+expect_exit 2 sessionize --late late --skipped hard_link log
+expect_exit 2 sessionize --late late --skipped log < log
+expect_text err '--skipped is the log itself'
+cat log | expect_exit 2 sessionize --late late --skipped soft_link
+expect_text err '--skipped may be the log that'\''s piped in'
+cmp log original
+echo oops | expect_exit 2 sessionize --late late --skipped /dev/stdin
+expect_text err '--skipped is the log itself'
+
+# With no pipe, any other file is started afresh.
+echo 'some notes' > skipped
+expect_exit 0 sessionize --late late --skipped skipped < /dev/null
+cmp skipped /dev/null
+
+# They can go to a pipe, a descriptor or a device too.
+echo oops > damaged
+expect_exit 1 sessionize --late late --skipped skipped damaged
+expect_text skipped '"text":"oops"'
+timeout 10 cat pipe > from_pipe &
+expect_exit 1 sessionize --late late --skipped pipe damaged
+wait
+cmp skipped from_pipe
+expect_exit 1 sessionize --late late --skipped /dev/fd/3 damaged 3> from_descriptor
+cmp skipped from_descriptor
+expect_exit 0 sessionize --late /dev/null --skipped /dev/null < /dev/null
+cat damaged | sessionize --late late --skipped messages 2>> messages || true
+expect_text messages 'from another program'
+expect_text messages '"text":"oops"'
+
 if [ -e /dev/full ]; then
+  expect_exit 3 sessionize --late late --skipped /dev/full damaged
+  expect_text err "can't write the skipped lines"
   expect_exit 3 sessionize --late late log > /dev/full
   expect_text err 'the sessions are incomplete'
   expect_exit 3 sessionize --late /dev/full log > /dev/null
