@@ -98,6 +98,7 @@ fn Run.add_late(edit self, take late: Late) {
   }
 
   claim io.File.add.calls.size <= 1
+  claim before io.File.add(file, _) { identical(file, old @late_report) }
 
   @late_report.add(records.late_line(late)) catch e { fail late_report_failure(e) }
   @late_count += 1
@@ -110,6 +111,15 @@ fn skipped_file_failure(e: io.Error) -> Failure {
 }
 
 fn Run.skip(edit self, line: [u8], reason: Str) {
+  // If there's a file for it, the line's record is written there once, and no failure is hidden.
+  claim io.File.add.calls.size == if old @skipped_file is none { 0 } else { 1 }
+  claim if succeeds { io.File.add never failed }
+  claim before io.File.add(file, text) {
+    old @skipped_file is some(kept)
+      and identical(file, kept)
+      and text == records.skipped_line(old @line_count, reason, line)
+  }
+
   @skipped_count += 1
   warn("line {@line_count} was skipped: {reason}")
   file = @skipped_file else return
@@ -125,6 +135,16 @@ fn Run.add_line(edit self, line: [u8]) {
   // A line that isn't an event is reported, and counted for the exit code.
   claim after LogFormat.read(_, _, _) failed _ { warn called }
   claim @skipped_count == old @skipped_count + if LogFormat.read failed _ { 1 } else { 0 }
+
+  // Just such a line is kept, once, with its own number, text and reason.
+  claim Run.skip.calls.size == if LogFormat.read failed _ { 1 } else { 0 }
+  claim if succeeds { Run.skip never failed }
+  claim never uses files except [Run.skip, Run.add_late]
+  claim before Run.skip(run, text, reason) {
+    run.line_count == old @line_count + 1
+      and text == line
+      and any LogFormat.read(format, _, _) failed problem { reason == format.describe(problem) }
+  }
 
   // Its event goes to the sessionizer once, and whatever comes out is written once.
   claim after LogFormat.read(_, _, _) returned event { Sessionizer.add(_, event) called }
@@ -228,6 +248,11 @@ fn group_log(
 
   claim if succeeds { (result > 0) == LogFormat.read failed _ }
 
+  // Skipped lines and late events each go to the file that's meant for them, and nothing else does.
+  claim before Run.skip(run, _, _) { identical(run.skipped_file, skipped_file) }
+  claim before Run.add_late(run, _) { identical(run.late_report, late_report) }
+  claim never uses files except [files.read, Run.add_line]
+
   // A read error fails the run, unless it came from a signal.
   claim if succeeds {
     every Run.add_lines(_, _) returned error { error is none or error?.reason == :canceled }
@@ -316,6 +341,20 @@ fn skipped_path_refused(problem: Str) -> Failure {
 
 // Refuses a --skipped file that would spoil another of the run's streams, or be spoiled by it.
 fn check_skipped_path(path: Path, log_path: Path?, late_path: Path) {
+  // Unless the log is a file or a device, a regular file has to be empty, an earlier file of
+  // skipped lines or standard error's.
+  claim if succeeds {
+    (any io.stat(seen) returned stat { seen.bytes == path.bytes and stat?.kind != :file })
+      or (any io.stat(seen) returned stat {
+        seen.bytes == (if log_path is some(named) { named.bytes } else { "/dev/stdin".bytes })
+          and (stat?.kind == :file or stat?.kind == :char_device)
+      })
+      or last is_one_file returned true
+      or was_seen_to_be_replaceable(path, :skipped)
+  }
+
+  claim never uses files except [files.read]
+
   check_not_late_path(path, late_path)
   skipped = io.stat(path) else return
   log = io.stat(log_path else "/dev/stdin")
@@ -426,6 +465,14 @@ fn create_late_report(path: Path, skipped_path: Path?) -> io.File {
 
 // Like the late report, it's written through standard error if that goes to the same file.
 fn create_skipped_file(path: Path, late_path: Path) -> io.File {
+  claim if succeeds {
+    any file_changes.create(_) returned file { identical(file, result) }
+  }
+
+  claim before file_changes.create(created) {
+    created.bytes == path.bytes or created.bytes == "/dev/stderr".bytes
+  }
+
   // A link to a missing file shows that it's the late report only now that that exists.
   check_not_late_path(path, late_path)
   is_shared = is_one_file(io.stat(path), io.stat("/dev/stderr"))
@@ -443,8 +490,30 @@ fn sessionize(options: Options) -> u8 {
     result == if LogFormat.read failed _ { 1 } else { 0 }
   }
 
+  // With --skipped, the run has the file that it names.
+  claim before group_log(_, _, _, _, kept) {
+    match kept {
+      some(file) => any create_skipped_file(path, _) returned created {
+        identical(created, file)
+          and options.skipped is some(named)
+          and named.path().bytes == path.bytes
+      }
+      none => options.skipped is none
+    }
+  }
+
   // No file is changed but the late report and --skipped, and not until neither is the log.
   claim before create_late_report(path, _) { open_log(options.log?.path(), path) returned _ }
+  claim before create_late_report(path, skipped) {
+    if skipped is some(other) {
+      check_skipped_path(other, options.log?.path(), path) returned _
+    }
+  }
+
+  claim before create_skipped_file(path, late) {
+    check_skipped_path(path, options.log?.path(), late) returned _
+  }
+
   claim never uses files except [
     files.read,
     create_late_report,
