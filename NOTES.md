@@ -106,4 +106,4 @@
 - A run that's refused, or whose log can't be opened, changes neither the late report nor the
   `--skipped` file. If one of them can't be created, the other isn't emptied.
 - An earlier file of skipped lines is known by its first line, as a report is, but with the three
-  names `line`, `reason` and `text`.
+  names `line`, `reason` and `text`. In either, a first line of 1 GiB or more isn't recognized.
