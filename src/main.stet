@@ -487,6 +487,11 @@ fn sessionize(options: Options) -> u8 {
   claim before Signals.exit_with_signal(_) { group_log returned _ }
   claim if succeeds { group_log returned _ and io.File.close returned _ }
   claim if succeeds {
+    io.File.close never failed
+      and io.File.close.calls.size == if options.skipped is none { 1 } else { 2 }
+  }
+
+  claim if succeeds {
     result == if LogFormat.read failed _ { 1 } else { 0 }
   }
 
@@ -507,6 +512,8 @@ fn sessionize(options: Options) -> u8 {
   claim before create_late_report(path, skipped) {
     if skipped is some(other) {
       check_skipped_path(other, options.log?.path(), path) returned _
+    } else {
+      options.skipped is none
     }
   }
 
