@@ -1094,6 +1094,37 @@ test "if the log is a file, the skipped lines replace whatever was there" with s
   })
 }
 
+test "the skipped lines don't replace another day's log" with scenarios {
+  with_tool(() => {
+    last = `{"time":20,"user":"ann","event":"logout"}`
+    monday = lines([login, `{"time":11}`, last])
+    write_file("mon.jsonl", monday)
+    write_file("tue.jsonl", lines([`{"time":90,"user":"bob"}`, "oops"]))
+    write_file("skipped", lines([`{"line":7,"reason":"it isn't a JSON object","text":"[]"}`]))
+    result = run_command("{usual} --skipped mon.jsonl tue.jsonl")
+    expect result.exit_code == 2 and result.stdout == "" and result.stderr.contains("mon.jsonl")
+    expect read_file("mon.jsonl") == monday and read_file("late") is none
+
+    // That log is still good, and an earlier file of skipped lines is still replaced.
+    expect run_command("{keeping} mon.jsonl") == CommandResult {
+      exit_code: 1,
+      stdout: record_of("ann", 10, 20, login_to_logout, [login, last]),
+      stderr: lines([`sessionize: line 2 was skipped: it has no "user"`]),
+    }
+
+    expect regroup_skipped() == CommandResult { stdout: regrouped(no_user_record) }
+  })
+}
+
+test "the skipped lines aren't emptied while their repairs are being piped in" with scenarios {
+  with_tool(() => {
+    write_file("skipped", lines([no_user_record]))
+    result = run_command(keeping, input: lines([`{"time":11,"user":"ann"}`]))
+    expect result.exit_code == 2 and result.stdout == "" and result.stderr.contains(`"skipped"`)
+    expect read_file("skipped") == lines([no_user_record])
+  })
+}
+
 test "a file that can't be created doesn't cost the other one" with scenarios {
   with_tool(() => {
     write_file("late", late_record())
