@@ -341,16 +341,13 @@ fn skipped_path_refused(problem: Str) -> Failure {
 
 // Refuses a --skipped file that would spoil another of the run's streams, or be spoiled by it.
 fn check_skipped_path(path: Path, log_path: Path?, late_path: Path) {
-  // Unless the log is a file or a device, a regular file has to be empty, an earlier file of
-  // skipped lines or standard error's.
+  // A regular file has to be standard error's, or empty, or an earlier file of skipped lines when
+  // the log is a file or a device.
   claim if succeeds {
     (any io.stat(seen) returned stat { seen.bytes == path.bytes and stat?.kind != :file })
-      or (any io.stat(seen) returned stat {
-        seen.bytes == (if log_path is some(named) { named.bytes } else { "/dev/stdin".bytes })
-          and (stat?.kind == :file or stat?.kind == :char_device)
-      })
-      or last is_one_file returned true
-      or was_seen_to_be_replaceable(path, :skipped)
+      or was_seen_to_be_stderr(path)
+      or was_seen_to_be_empty(path)
+      or (was_seen_to_be_replaceable(path, :skipped) and was_seen_not_to_be_piped(log_path))
   }
 
   claim never uses files except [files.read]
@@ -378,6 +375,27 @@ fn check_skipped_path(path: Path, log_path: Path?, late_path: Path) {
     if not may_replace {
       fail skipped_path_refused("{json.quote(path.display())} isn't a file of skipped lines")
     }
+  }
+}
+
+spec fn was_seen_to_be_stderr(path: Path) -> Bool {
+  any io.stat(seen) returned some(file) {
+    seen.bytes == path.bytes and any io.stat(other) returned some(stderr) {
+      other.bytes == "/dev/stderr".bytes and file.is_same_file(stderr)
+    }
+  }
+}
+
+spec fn was_seen_not_to_be_piped(log_path: Path?) -> Bool {
+  any io.stat(seen) returned stat {
+    seen.bytes == (if log_path is some(named) { named.bytes } else { "/dev/stdin".bytes })
+      and (stat?.kind == :file or stat?.kind == :char_device)
+  }
+}
+
+spec fn was_seen_to_be_empty(path: Path) -> Bool {
+  every contents: List<u8> {
+    if io.holds(path.display(), contents) { contents.is_empty() }
   }
 }
 

@@ -1125,6 +1125,53 @@ test "the skipped lines aren't emptied while their repairs are being piped in" w
   })
 }
 
+// Runs the tool with these contents in the file "skipped", once on a file and once through a pipe,
+// and checks all that becomes of them.
+fn expect_kept_unless(is_earlier: Bool, contents: [u8], name: Str = "skipped") {
+  log = lines([login, `{"time":11}`])
+  write_file("log", log)
+  for source in ["log", "-"] {
+    write_file("late", late_record())
+    write_file("skipped", contents)
+    result = run_command("{usual} --skipped {name} {source}", input: log)
+    if contents.is_empty() or (is_earlier and source == "log") {
+      expect result.exit_code == 1 and read_file("skipped") == lines([no_user_record])
+    } else {
+      expect result.exit_code == 2 and result.stdout == "" and result.stderr.contains("\"{name}\"")
+      expect read_file_bytes("skipped") == copy contents and read_file("late") == late_record()
+    }
+  }
+}
+
+test "--skipped replaces only an empty file, or an earlier one if there's no pipe" with scenarios {
+  with_tool(() => {
+    file_details.make_symlink("skipped", "link")
+    name = each("skipped", "link")
+    first_lines: List<(Text, Bool)> = [
+      (no_user_record, true),
+      ("\u{feff} {no_user_record}", true),
+      (object_of(["text", "line", "reason"]), true),
+      ("sessionize: line 1 was skipped: it isn't a JSON object", true),
+      (login, false),
+      (late_record().trim(), false),
+      (ann_session().trim(), false),
+      (object_of(["line", "reason"]), false),
+      (object_of(["line", "reason", "user"]), false),
+      (object_of(["line", "reason", "text", "user"]), false),
+      ("some notes", false),
+      (" ", false),
+    ]
+
+    rest = each("", "\n", "\n{login}\n", "\n{no_user_record}\n")
+    for (first, is_earlier) in first_lines { expect_kept_unless(is_earlier, first + rest, name) }
+    expect_kept_unless(false, rest, name)
+  })
+}
+
+test "--skipped leaves a file of any other bytes as it was" (contents: List<u8>) with scenarios {
+  with_tool(() => expect_kept_unless(contents.starts_with("sessionize: "), contents))
+}
+
 test "a file that can't be created doesn't cost the other one" with scenarios {
   with_tool(() => {
     write_file("late", late_record())
