@@ -1,11 +1,7 @@
 # Notes
 
 ## Open questions
-- Should `--skipped` always refuse a file that isn't empty or an earlier file of skipped lines, as
-  `--late` does? Its ticket says that each run starts the file afresh, but rule 7 protects the log.
-  So for now it refuses one only when the log comes through a pipe, where that file may be the log.
-  That leaves `--skipped mon.jsonl tue.jsonl` emptying Monday's log, and means that a piped run
-  won't replace a file of notes.
+None.
 
 ## Rules that must always hold
 1. No event is lost or repeated, however wrong the clocks are: each is in exactly one session, or in
@@ -18,8 +14,7 @@
 5. An event is late only if `--quorum` different clocks have each given an earlier line that's more
    than the skew ahead of it, and then it always is.
 6. A sitting is never cut in two without cause, and the reason given for its end is true.
-7. The log that's being read is never overwritten, unless it's behind a pipe, and either rule 10
-   allows it or it's an earlier file of skipped lines that's given as `--skipped` again.
+7. The log that's being read is never overwritten, unless it's behind a pipe and rule 10 allows it.
 8. `a != b` and `not a = b` give the same sessions, whatever the fields are and whatever the event
    holds. So do `not in`, `not like`, `not contains` and `not starts_with`, and `not` before their
    plain forms.
@@ -30,6 +25,8 @@
     values never are.
 12. Unless a write fails, every line that's skipped is in the `--skipped` file exactly once, and no
     other line is.
+13. `--skipped` never empties or overwrites a file with anything in it, except an earlier file of
+    skipped lines when the log isn't piped in. Standard error's file is treated as in rule 10.
 
 ## Other rules
 - An event whose user has no open session opens one, even if it doesn't meet the start condition.
@@ -95,7 +92,9 @@
   refuses if standard error is the log, and then exits with 2 and no message.
 - If standard error is the late report's file or the `--skipped` file, the records and the messages
   share it, and it's emptied only if the shell did that.
-- A `--late` file that can't be read is refused even if it's empty.
+- A `--late` or `--skipped` file that can't be read is refused even if it's empty.
+- A log counts as piped unless it's a regular file or a character device, such as a terminal. So a
+  named pipe, `<(…)` and a socket all count.
 - A first line that repeats one of a late record's six names isn't a report's. The names may be in
   any order and have any values, and a byte-order mark may come before the object.
 - A skipped line's record is written as soon as the line has been read, just after its message. A

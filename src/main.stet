@@ -335,11 +335,14 @@ fn check_not_late_path(skipped: Path, late: Path) {
   }
 }
 
-fn skipped_path_refused(problem: Str) -> Failure {
-  :bad_option("--skipped may be the log that's piped in: {problem}, so remove it or choose another")
+fn path_refused(heading: Str, problem: Str) -> Failure {
+  :bad_option("{heading}: {problem}, so remove it or choose another")
 }
 
-// Refuses a --skipped file that would spoil another of the run's streams, or be spoiled by it.
+// Whether the log comes from another program. A socket is as good as a pipe for that.
+fn is_piped(log: io.Stat?) -> Bool { not (log?.kind == :file or log?.kind == :char_device) }
+
+// Refuses a --skipped file that holds something to keep, or is another of the run's streams.
 fn check_skipped_path(path: Path, log_path: Path?, late_path: Path) {
   // A regular file has to be standard error's, or empty, or an earlier file of skipped lines when
   // the log is a file or a device.
@@ -365,16 +368,20 @@ fn check_skipped_path(path: Path, log_path: Path?, late_path: Path) {
     fail Failure.bad_option("--skipped is where the sessions are going")
   }
 
-  // There's no telling which file is behind a pipe, so only its contents can protect that one.
-  is_piped = not (log?.kind == :file or log?.kind == :char_device)
-  if is_piped and skipped.kind is :file and not is_one_file(skipped, io.stat("/dev/stderr")) {
-    may_replace = is_replaceable(path, :skipped) catch e {
-      fail skipped_path_refused("can't read {e}")
+  if skipped.kind is not :file or is_one_file(skipped, io.stat("/dev/stderr")) { return }
+  heading = if is_piped(log) { "--skipped may be the log that's piped in" } else { "--skipped" }
+  name = json.quote(path.display())
+  {
+    if not is_replaceable(path, :skipped) {
+      fail path_refused(heading, "{name} isn't a file of skipped lines")
     }
 
-    if not may_replace {
-      fail skipped_path_refused("{json.quote(path.display())} isn't a file of skipped lines")
+    // There's no telling which file is behind a pipe, and it may be this one, being repaired.
+    if is_piped(log) and not is_empty_file(path) {
+      fail path_refused(heading, "{name} has an earlier run's skipped lines")
     }
+  } catch io.Error(e) {
+    fail path_refused(heading, "can't read {e}")
   }
 }
 
@@ -406,6 +413,14 @@ spec fn was_seen_to_be_replaceable(path: Path, report: Report) -> Bool {
       contents.is_empty() or records.starts_report(report, contents[..contents.find_or_end('\n')])
     }
   }
+}
+
+fn is_empty_file(path: Path) -> Bool {
+  claim if succeeds and result { was_seen_to_be_empty(path) }
+  claim never uses files except [files.read]
+
+  var file = io.reader(path)
+  file.fill(1) == 0
 }
 
 // Whether a regular file is empty or an earlier report.
@@ -443,10 +458,6 @@ fn try_skipped_path(path: Path) {
   _ = io.open_to_write(path, durable: false)
 }
 
-fn late_path_refused(problem: Str) -> Failure {
-  :bad_option("--late: {problem}, so remove it or choose another")
-}
-
 // If standard error goes to the report's file, the report is written through it too. Opened twice,
 // the file would have a position for each, and the messages would land on top of the records.
 fn create_late_report(path: Path, skipped_path: Path?) -> io.File {
@@ -467,9 +478,12 @@ fn create_late_report(path: Path, skipped_path: Path?) -> io.File {
   existing = io.stat(path)
   if is_one_file(existing, io.stat("/dev/stderr")) { return file_changes.create("/dev/stderr") }
   if existing?.kind == :file {
-    may_replace = is_replaceable(path, :late) catch e { fail late_path_refused("can't read {e}") }
+    may_replace = is_replaceable(path, :late) catch e {
+      fail path_refused("--late", "can't read {e}")
+    }
+
     if not may_replace {
-      fail late_path_refused("{json.quote(path.display())} isn't an earlier report")
+      fail path_refused("--late", "{json.quote(path.display())} isn't an earlier report")
     }
 
     // A mistyped --skipped mustn't cost the last run's report.

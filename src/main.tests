@@ -957,8 +957,10 @@ test "skipped lines are kept until the next run that starts" with scenarios {
       `{"line":4,"reason":"it isn't JSON in UTF-8","text":"  disk full "}`,
       `{"line":5,"reason":"it isn't a JSON object","text":"[1, 2]"}`,
     ]
-    for mistake in ["--quorum 0", "--end 'event ='", "--shift web8", "missing", "--late log"] {
-      result = run_command("{keeping} {mistake}", input: "oops\n")
+    write_file("damaged", "oops\n")
+    mistakes = ["--quorum 0", "--end 'event ='", "--shift web8", "--late log"]
+    for arguments in mistakes.map(mistake => "{mistake} damaged") + ["missing"] {
+      result = run_command("{keeping} {arguments}")
       expect result.exit_code == 2 and result.stdout == ""
       expect read_file("skipped") == lines(kept)
     }
@@ -967,6 +969,11 @@ test "skipped lines are kept until the next run that starts" with scenarios {
 
     bob = `{"time":30,"user":"bob","event":"login"}`
     expect run_command(keeping, input: lines([bob]))
+      == may_be_piped_log(`"skipped" has an earlier run's skipped lines`)
+    expect regroup_skipped() == CommandResult { stdout: kept.map(regrouped).join("") }
+
+    write_file("log", lines([bob]))
+    expect run_command("{keeping} log")
       == CommandResult { stdout: record_of("bob", 30, 30, left_logged_in, [bob]) }
     expect read_file("skipped") == ""
     expect regroup_skipped() == CommandResult {}
@@ -1074,23 +1081,36 @@ test "the skipped lines don't replace a file that may be piped in" with scenario
   })
 }
 
-test "a piped command can be repeated, whatever it skipped" (line: List<u8>) with scenarios {
+test "a command on a file can be repeated, whatever it skipped" (line: List<u8>) with scenarios {
   with_tool(() => {
     write_file("skipped", each("", "sessionize: line 1 was skipped: it isn't a JSON object\n"))
-    log = concat(["x", line])
-    first = run_command(keeping, input: log)
+    write_file("log", concat(["x", line]))
+    first = run_command("{keeping} log")
     kept = read_file("skipped") else ""
     expect first.exit_code == 1 and kept.starts_with(`{"line":1,`)
-    expect run_command(keeping, input: log) == first and read_file("skipped") == kept
+    expect run_command("{keeping} log") == first and read_file("skipped") == kept
   })
 }
 
-test "if the log is a file, the skipped lines replace whatever was there" with scenarios {
+test "even if the log is a file, the skipped lines don't replace notes" with scenarios {
   with_tool(() => {
-    write_file("skipped", "some notes\n".repeat(100))
-    write_file("log", lines([login, `{"time":11}`]))
-    expect run_command("{keeping} log").exit_code == 1
-    expect read_file("skipped") == lines([no_user_record])
+    write_file("skipped", "some notes\n")
+    message = `--skipped: "skipped" isn't a file of skipped lines, so remove it or choose another`
+    expect run_command("{keeping} log")
+      == CommandResult { exit_code: 2, stderr: "sessionize: {message}\n" }
+    expect read_file("skipped") == "some notes\n"
+  })
+}
+
+test "a --skipped file that can't be read isn't replaced" with scenarios {
+  with_tool(() => {
+    contents = each("", lines([no_user_record]))
+    write_file("skipped", contents)
+    file_details.chmod("skipped", 0o200)
+    message = `--skipped: can't read "skipped": access is denied, so remove it or choose another`
+    expect run_command("{keeping} log")
+      == CommandResult { exit_code: 2, stderr: "sessionize: {message}\n" }
+    expect read_file("skipped") == contents and read_file("late") is none
   })
 }
 
@@ -1245,6 +1265,7 @@ test "wherever a signal cuts the log, each whole line that's skipped is kept" wi
         (received.find_last('\n') else -1) + 1
       }
 
+      for name in ["expected", "skipped"] { scenarios.remove_file(name) }
       expected = run_command("{usual} --skipped expected", input: mark + log[..whole_size])
 
       process = start_command(keeping)

@@ -15,11 +15,12 @@ damaged = sorted(rng.sample(range(LINE_COUNT), LINE_COUNT // 10))
 for n in damaged:
     size = 5_000_000 if n == damaged[0] else rng.randrange(60)
     lines[n] = b"x" + rng.randbytes(size).replace(b"\n", b"")
+log = b"".join(line + b"\r\n" for line in lines)
+Path("log").write_bytes(log)
 
 
 def run(options=""):
     options += " --start false --end false --idle 1s --skew 2s --late late"
-    log = b"".join(line + b"\r\n" for line in lines)
     command = [os.environ["PROGRAM"], *options.split()]
     result = subprocess.run(command, input=log, capture_output=True)
     assert result.returncode == 1, result.returncode
@@ -32,7 +33,7 @@ expected = [
     for n in damaged
 ]
 
-# The second run has to recognize the first one's file by its long first line.
-for _ in range(2):
-    assert run("--skipped skipped") == without
+# The second run reads a file, and has to recognize the first one's by its long first line.
+for source in ["-", "log"]:
+    assert run(f"--skipped skipped {source}") == without
     assert [json.loads(line) for line in Path("skipped").read_bytes().splitlines()] == expected

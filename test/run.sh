@@ -101,9 +101,15 @@ cmp log original
 echo oops | expect_exit 2 sessionize --late late --skipped /dev/stdin
 expect_text err '--skipped is the log itself'
 
-# With no pipe, any other file is started afresh.
+# Any other file is refused too, and an earlier one is replaced only if there's no pipe.
 echo 'some notes' > skipped
-expect_exit 0 sessionize --late late --skipped skipped < /dev/null
+expect_exit 2 sessionize --late late --skipped skipped < /dev/null
+expect_text skipped 'some notes'
+echo '{"line":1,"reason":"","text":"oops"}' > skipped
+cat log | expect_exit 2 sessionize --late late --skipped skipped
+cat log | expect_exit 2 sessionize --late late --skipped skipped /dev/fd/3 3<&0 < /dev/null
+expect_text skipped '"text":"oops"'
+expect_exit 0 sessionize --late late --skipped skipped < log > /dev/null
 cmp skipped /dev/null
 
 # They can go to a pipe, a descriptor or a device too.
