@@ -1294,3 +1294,25 @@ test "a record that can't be written stops the tool" with scenarios {
     ])
   })
 }
+
+fn own_record_message(line: Int) -> Text {
+  "sessionize: the log was cut short: line {line} is one of this tool's own records\n"
+}
+
+test "a late record that's piped back in ends the log" with scenarios {
+  with_tool(() => {
+    log = [
+      login,
+      `{"line":9,"user":"ann","time":12,"behind_seconds":9,"behind_line":1,"event":"view",`
+        + `"host":"web1"}`,
+      `{"line":2,"user":"bob","time":"1970-01-01T00:00:11.000Z","behind_seconds":9,`
+        + `"behind_line":1,"event":{"time":11,"user":"bob"}}`,
+      `{"time":20,"user":"ann","event":"logout"}`,
+    ]
+    expect run_command(usual, input: log.join("\n") + "\n") == CommandResult {
+      exit_code: 2,
+      stdout: record_of("ann", 10, 12, left_logged_in, [log[0], log[1]]),
+      stderr: own_record_message(3),
+    }
+  })
+}
