@@ -27,6 +27,8 @@ None.
     other line is.
 13. `--skipped` never empties or overwrites a file with anything in it, except an earlier file of
     skipped lines when the log isn't piped in. Standard error's file is treated as in rule 10.
+14. No record of a late event or a skipped line is placed, reported or skipped when it comes back
+    through a pipe. README.md gives the limits of how one is known.
 
 ## Other rules
 - An event whose user has no open session opens one, even if it doesn't meet the start condition.
@@ -85,11 +87,13 @@ None.
   then ends by that signal, or with 2. It waits for a slow reader however many signals come, except
   that a second Ctrl-C ends it at once, and loses what's left.
 - A line that a signal or a read error cuts short is dropped, unless all of its object had come.
+- One of the tool's own records in a piped log gives exit code 2, even if a signal came too. It's
+  known by its members as a report's first line is, so one that repeats a name is an ordinary line.
 - If a write fails, the tool stops there with 3, or with 141 if the sessions' reader has gone away,
   even after a signal. Any output may then be incomplete.
 - The tool refuses to run if any two of the log, the late report, the `--skipped` file and standard
-  output are one regular file, or if `--skipped` is the pipe that the log comes through. It also
-  refuses if standard error is the log, and then exits with 2 and no message.
+  output are one regular file, or if one of those outputs is the pipe that the log comes through. It
+  also refuses if standard error is the log or its pipe, and then exits with 2 and no message.
 - If standard error is the late report's file or the `--skipped` file, the records and the messages
   share it, and it's emptied only if the shell did that.
 - A `--late` or `--skipped` file that can't be read is refused even if it's empty.

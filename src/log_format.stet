@@ -4,6 +4,7 @@ import json { Node }
 import time
 import ./condition { Condition }
 import ./event { Event }
+import ./records
 import ./user { User }
 
 // What a time that's written as a number counts, from the start of 1970. One of the unit is 10 to
@@ -23,7 +24,12 @@ pub data LogFormat {
   epoch_unit: EpochUnit,
   start: Condition,
   end: Condition,
+  is_piped: Bool = false,
 }
+
+// A late event's record or a skipped line's, in a log that's piped in. This run may have written
+// it, and would then read and write it for ever.
+pub data OwnRecord {}
 
 // Why a line isn't an event.
 pub type NotEvent =
@@ -60,6 +66,7 @@ pub fn LogFormat.read(self, line: Int, bytes: [u8]) -> Event {
   document = json.parse_with(bytes, json_options) catch _ { fail NotEvent.not_json }
   root = document.root()
   if root.value() is not :object(_) { fail NotEvent.not_object }
+  if @is_piped and records.is_own_record(root) { fail OwnRecord {} }
   var event = Event {
     line,
     user: read_user(find(root, @user_field)),

@@ -7,7 +7,7 @@ import sockets
 import system
 import tasks
 import ./condition { Condition }
-import ./log_format { EpochUnit, LogFormat }
+import ./log_format { EpochUnit, LogFormat, NotEvent, OwnRecord }
 import ./records { Report }
 import ./reorder { Late }
 import ./session { Ended }
@@ -64,6 +64,7 @@ type Run {
   skipped_count: Int = 0,
   late_count: Int = 0,
   furthest_behind: Late? = none,
+  is_at_own_record: Bool = false,  // Whether the last line was one, which ends the log.
 }
   // So each event has a later line than those before it, which settles ties between their times.
   claim every event in @sessionizer.arrived() { event.line <= @line_count }
@@ -133,17 +134,19 @@ fn Run.add_line(edit self, line: [u8]) {
   claim before LogFormat.read(_, number, bytes) { number == old @line_count + 1 and bytes == line }
 
   // A line that isn't an event is reported, and counted for the exit code.
-  claim after LogFormat.read(_, _, _) failed _ { warn called }
-  claim @skipped_count == old @skipped_count + if LogFormat.read failed _ { 1 } else { 0 }
+  claim after LogFormat.read(_, _, _) failed NotEvent(_) { warn called }
+  claim @skipped_count == old @skipped_count + if LogFormat.read failed NotEvent(_) { 1 } else { 0 }
 
   // Just such a line is kept, once, with its own number, text and reason.
-  claim Run.skip.calls.size == if LogFormat.read failed _ { 1 } else { 0 }
+  claim Run.skip.calls.size == if LogFormat.read failed NotEvent(_) { 1 } else { 0 }
   claim if succeeds { Run.skip never failed }
   claim never uses files except [Run.skip, Run.add_late]
   claim before Run.skip(run, text, reason) {
     run.line_count == old @line_count + 1
       and text == line
-      and any LogFormat.read(format, _, _) failed problem { reason == format.describe(problem) }
+      and any LogFormat.read(format, _, _) failed NotEvent(problem) {
+        reason == format.describe(problem)
+      }
   }
 
   // Its event goes to the sessionizer once, and whatever comes out is written once.
@@ -156,8 +159,13 @@ fn Run.add_line(edit self, line: [u8]) {
 
   @line_count += 1
   if line.trim().is_empty() { return }
-  event = @format.read(@line_count, line) catch problem {
-    return @skip(line, @format.describe(problem))
+  event = @format.read(@line_count, line) catch e {
+    match e {
+      NotEvent(problem) => @skip(line, @format.describe(problem))
+      OwnRecord(_) => @is_at_own_record = true
+    }
+
+    return
   }
 
   match @sessionizer.add(event) {
@@ -169,22 +177,26 @@ fn Run.add_line(edit self, line: [u8]) {
 // Whether a signal has come. It has a name here so that a claim can ask about its answer.
 fn is_stopping() -> Bool { tasks.is_canceled() }
 
-// Reads until the log ends or a signal comes, and returns the error that stopped it, if any.
+// Reads until the log ends, or a signal or one of the tool's own records comes. Returns the error
+// that stopped it, if any.
 fn Run.add_lines(edit self, edit log: io.Reader) -> io.Error? {
   claim if succeeds { Run.add_line never failed }
   claim @skipped_count >= old @skipped_count
-  claim (@skipped_count > old @skipped_count) == LogFormat.read failed _
+  claim (@skipped_count > old @skipped_count) == LogFormat.read failed NotEvent(_)
 
-  // It reads to the end of the log, unless a signal came or it returns the error that a read gave.
+  // It reads to the end of the log, unless a signal or one of the tool's own records came, or it
+  // returns the error that a read gave.
   claim if succeeds and result is none {
     io.Reader.read_line never failed
-      and (last io.Reader.read_line returned none or last is_stopping returned true)
+      and (last io.Reader.read_line returned none
+        or last is_stopping returned true
+        or @is_at_own_record)
   }
 
   claim if succeeds and result is some(e) { io.Reader.read_line failed e }
 
   // A line that has been taken from a pipe can't be read again, so none is left behind.
-  claim if succeeds and result is none { not log.buffered().has('\n') }
+  claim if succeeds and result is none and not @is_at_own_record { not log.buffered().has('\n') }
 
   // Each line is added once, before the next is read.
   claim after io.Reader.read_line(_) returned some(_) { Run.add_line called }
@@ -198,12 +210,13 @@ fn Run.add_lines(edit self, edit log: io.Reader) -> io.Error? {
   while log.buffered().has('\n') or not is_stopping() {
     // A skipped line stays counted, even if a later line's write fails.
     invariant @skipped_count >= old @skipped_count
-    invariant (@skipped_count > old @skipped_count) == LogFormat.read failed _
+    invariant (@skipped_count > old @skipped_count) == LogFormat.read failed NotEvent(_)
 
     line = (log.read_line() catch e { return e }) else break
 
     // A cancel mustn't drop a record that has already left the sessionizer.
     tasks.uncanceled(forever, () => @add_line(line))
+    if @is_at_own_record { break }
   }
 
   none
@@ -246,7 +259,7 @@ fn group_log(
   claim if succeeds { Run.finish returned _ }
   claim if succeeds { Run.add_lines never failed and Run.add_line never failed }
 
-  claim if succeeds { (result > 0) == LogFormat.read failed _ }
+  claim if succeeds { (result > 0) == LogFormat.read failed NotEvent(_) }
 
   // Skipped lines and late events each go to the file that's meant for them, and nothing else does.
   claim before Run.skip(run, _, _) { identical(run.skipped_file, skipped_file) }
@@ -270,14 +283,19 @@ fn group_log(
 
   // Reading may have stopped in the middle of a line, or just short of its newline.
   rest = log.buffered()
-  if log_format.is_whole_object(rest) {
+  if not run.is_at_own_record and log_format.is_whole_object(rest) {
     // As in `read_line`, a byte-order mark isn't part of the first line.
     line = if run.line_count == 0 { rest.strip_prefix("\u{feff}") else rest } else { rest }
     tasks.uncanceled(forever, () => run.add_line(line))
   }
 
-  skipped_count = run.skipped_count
+  Run { line_count, skipped_count, is_at_own_record, .. } = run
   run.finish()
+  if is_at_own_record {
+    problem = "line {line_count} is one of this tool's own records"
+    fail Failure.read_failed("the log was cut short: {problem}")
+  }
+
   if read_error is some(e) and e.reason is not :canceled {
     fail Failure.read_failed("the log was cut short: {e}")
   }
@@ -307,21 +325,31 @@ fn is_one_file(first: io.Stat?, second: io.Stat?) -> Bool {
   first is some(a) and second is some(b) and a.kind is :file and a.is_same_file(b)
 }
 
+// An output would spoil the log's file. In the log's pipe it would be read back, and would keep the
+// log from ending.
+fn is_log(output: io.Stat?, log: io.Stat?) -> Bool {
+  output is some(a) and log is some(b) and a.kind is :file | :pipe and a.is_same_file(b)
+}
+
+// Whether the log comes from another program. A socket is as good as a pipe for that.
+fn is_piped(log: io.Stat?) -> Bool { not (log?.kind == :file or log?.kind == :char_device) }
+
 // Opens the log, unless two of the run's streams are one file, where one would spoil the other.
-fn open_log(path: Path?, late_path: Path) -> io.Reader {
+// Also returns whether it's piped in.
+fn open_log(path: Path?, late_path: Path) -> (io.Reader, Bool) {
   log_path: Path = path else "/dev/stdin"
   log = io.stat(log_path)
   if log?.kind == :folder { fail io.error(log_path, :is_folder) }
-  if is_one_file(io.stat("/dev/stderr"), log) { fail Failure.stderr_is_log }
+  if is_log(io.stat("/dev/stderr"), log) { fail Failure.stderr_is_log }
   late = io.stat(late_path)
   sessions = io.stat("/dev/stdout")
-  if is_one_file(late, log) { fail Failure.bad_option("--late is the log itself") }
-  if is_one_file(sessions, log) { fail Failure.bad_option("standard output is the log itself") }
+  if is_log(late, log) { fail Failure.bad_option("--late is the log itself") }
+  if is_log(sessions, log) { fail Failure.bad_option("standard output is the log itself") }
   if is_one_file(late, sessions) {
     fail Failure.bad_option("--late is where the sessions are going")
   }
 
-  io.reader_or_stdin(path)
+  (io.reader_or_stdin(path), is_piped(log))
 }
 
 fn check_not_late_path(skipped: Path, late: Path) {
@@ -339,9 +367,6 @@ fn path_refused(heading: Str, problem: Str) -> Failure {
   :bad_option("{heading}: {problem}, so remove it or choose another")
 }
 
-// Whether the log comes from another program. A socket is as good as a pipe for that.
-fn is_piped(log: io.Stat?) -> Bool { not (log?.kind == :file or log?.kind == :char_device) }
-
 // Refuses a --skipped file that holds something to keep, or is another of the run's streams.
 fn check_skipped_path(path: Path, log_path: Path?, late_path: Path) {
   // A regular file has to be standard error's, or empty, or an earlier file of skipped lines when
@@ -358,12 +383,7 @@ fn check_skipped_path(path: Path, log_path: Path?, late_path: Path) {
   check_not_late_path(path, late_path)
   skipped = io.stat(path) else return
   log = io.stat(log_path else "/dev/stdin")
-
-  // In the log's own pipe, each record would come back as another line to skip.
-  if skipped.kind is :file | :pipe and log is some(source) and source.is_same_file(skipped) {
-    fail Failure.bad_option("--skipped is the log itself")
-  }
-
+  if is_log(skipped, log) { fail Failure.bad_option("--skipped is the log itself") }
   if is_one_file(skipped, io.stat("/dev/stdout")) {
     fail Failure.bad_option("--skipped is where the sessions are going")
   }
@@ -524,7 +544,7 @@ fn sessionize(options: Options) -> u8 {
   }
 
   claim if succeeds {
-    result == if LogFormat.read failed _ { 1 } else { 0 }
+    result == if LogFormat.read failed NotEvent(_) { 1 } else { 0 }
   }
 
   // With --skipped, the run has the file that it names.
@@ -561,7 +581,7 @@ fn sessionize(options: Options) -> u8 {
     io.File.close,
   ]
 
-  format = LogFormat {
+  var format = LogFormat {
     user_field: options.user_field,
     time_field: options.time_field,
     clock_field: options.clock_field,
@@ -572,10 +592,11 @@ fn sessionize(options: Options) -> u8 {
   }
 
   // This comes first, so that a mistyped log doesn't cost the last run's report.
-  var log = open_log(options.log?.path(), options.late.path()) catch io.Error(e) {
+  var (log, is_log_piped) = open_log(options.log?.path(), options.late.path()) catch io.Error(e) {
     fail Failure.read_failed("{e}")
   }
 
+  format.is_piped = is_log_piped
   skipped_path = options.skipped?.path()
   if skipped_path is some(path) {
     check_skipped_path(path, options.log?.path(), options.late.path()) catch io.Error(e) {

@@ -1,6 +1,6 @@
 // The three outputs' records, each a line of JSON.
 import decimal
-import json
+import json { Node }
 import ./reorder { Late }
 import ./session { Ended }
 
@@ -55,10 +55,18 @@ fn is_record(report: Report, line: [u8]) -> Bool {
   // The event in a record may repeat a name, and be nested to any depth.
   options = json.Options { allow_duplicates: true, keep_deeper_raw: true }
   document = json.parse_with(line, options) catch _ { return false }
-  root = document.root()
-  root.as_object() is some(members)
+  has_members_of(report, document.root())
+}
+
+// Whether it's the record of a late event or of a skipped line.
+pub fn is_own_record(node: Node) -> Bool {
+  has_members_of(:late, node) or has_members_of(:skipped, node)
+}
+
+fn has_members_of(report: Report, node: Node) -> Bool {
+  node.as_object() is some(members)
     and members.count() == report.names.size
-    and report.names.all(name => root.get(name) is not none)
+    and report.names.all(name => node.get(name) is not none)
 }
 
 fn seconds(duration: Duration) -> Text {
