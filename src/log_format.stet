@@ -60,8 +60,15 @@ pub fn LogFormat.describe(self, problem: NotEvent) -> Text {
 // condition can reach, which is the event itself, and a list and an object for each of 100 dots.
 const json_options = json.Options { allow_duplicates: true, max_depth: 201, keep_deeper_raw: true }
 
+// Whether this line is one of the tool's own records, and has come through a pipe.
+pub spec fn LogFormat.must_stop_at(self, bytes: [u8]) -> Bool {
+  document = json.parse_with(bytes, json_options) catch _ { return false }
+  @is_piped and records.is_own_record(document.root())
+}
+
 pub fn LogFormat.read(self, line: Int, bytes: [u8]) -> Event {
   claim if succeeds { result.line == line }
+  claim (fails OwnRecord) == @must_stop_at(bytes)
 
   document = json.parse_with(bytes, json_options) catch _ { fail NotEvent.not_json }
   root = document.root()

@@ -128,10 +128,14 @@ fn Run.skip(edit self, line: [u8], reason: Str) {
 }
 
 fn Run.add_line(edit self, line: [u8]) {
+  proved require not @is_at_own_record
+
   // Unless the line is blank, it's read under its own number.
   claim @line_count == old @line_count + 1
   claim line.trim().is_empty() or LogFormat.read called
-  claim before LogFormat.read(_, number, bytes) { number == old @line_count + 1 and bytes == line }
+  claim before LogFormat.read(format, number, bytes) {
+    format.is_piped == old @format.is_piped and number == old @line_count + 1 and bytes == line
+  }
 
   // A line that isn't an event is reported, and counted for the exit code.
   claim after LogFormat.read(_, _, _) failed NotEvent(_) { warn called }
@@ -143,11 +147,17 @@ fn Run.add_line(edit self, line: [u8]) {
   claim never uses files except [Run.skip, Run.add_late]
   claim before Run.skip(run, text, reason) {
     run.line_count == old @line_count + 1
+      and identical(run.skipped_file, old @skipped_file)
       and text == line
       and any LogFormat.read(format, _, _) failed NotEvent(problem) {
         reason == format.describe(problem)
       }
   }
+
+  // A record that has come back through a pipe ends the log, and is neither placed nor skipped.
+  claim @is_at_own_record == (not line.trim().is_empty() and (old @format).must_stop_at(line))
+  claim @is_at_own_record == LogFormat.read failed OwnRecord(_)
+  claim if @is_at_own_record { Sessionizer.add never called and Run.skip never called }
 
   // Its event goes to the sessionizer once, and whatever comes out is written once.
   claim after LogFormat.read(_, _, _) returned event { Sessionizer.add(_, event) called }
@@ -180,7 +190,10 @@ fn is_stopping() -> Bool { tasks.is_canceled() }
 // Reads until the log ends, or a signal or one of the tool's own records comes. Returns the error
 // that stopped it, if any.
 fn Run.add_lines(edit self, edit log: io.Reader) -> io.Error? {
+  proved require not @is_at_own_record
+
   claim if succeeds { Run.add_line never failed }
+  claim @is_at_own_record == LogFormat.read failed OwnRecord(_)
   claim @skipped_count >= old @skipped_count
   claim (@skipped_count > old @skipped_count) == LogFormat.read failed NotEvent(_)
 
@@ -208,6 +221,9 @@ fn Run.add_lines(edit self, edit log: io.Reader) -> io.Error? {
   }
 
   while log.buffered().has('\n') or not is_stopping() {
+    invariant identical(@format, old @format) and identical(@skipped_file, old @skipped_file)
+    invariant not @is_at_own_record
+
     // A skipped line stays counted, even if a later line's write fails.
     invariant @skipped_count >= old @skipped_count
     invariant (@skipped_count > old @skipped_count) == LogFormat.read failed NotEvent(_)
@@ -265,6 +281,11 @@ fn group_log(
   claim before Run.skip(run, _, _) { identical(run.skipped_file, skipped_file) }
   claim before Run.add_late(run, _) { identical(run.late_report, late_report) }
   claim never uses files except [files.read, Run.add_line]
+
+  // Every line of a piped log is checked for being one of the tool's own records, which fails the
+  // run.
+  claim before LogFormat.read(used, _, _) { used.is_piped == format.is_piped }
+  claim if succeeds { LogFormat.read never failed OwnRecord(_) }
 
   // A read error fails the run, unless it came from a signal.
   claim if succeeds {
@@ -545,6 +566,11 @@ fn sessionize(options: Options) -> u8 {
 
   claim if succeeds {
     result == if LogFormat.read failed NotEvent(_) { 1 } else { 0 }
+  }
+
+  // The log is taken to be piped unless it was seen to be a file or a device.
+  claim before group_log(_, used, _, _, _) {
+    used.is_piped or was_seen_not_to_be_piped(options.log?.path())
   }
 
   // With --skipped, the run has the file that it names.
