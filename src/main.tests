@@ -505,6 +505,24 @@ test "a dot in backticks, a text or a number isn't a step" with scenarios {
   })
 }
 
+test "a condition finds a member whose name has a dot in it" with scenarios {
+  with_tool(() => {
+    end = `log.level = "fatal" or app.errors.any(http.status >= 500)`
+    expect sessions_of(`event.action = "login"`, end, [
+      `"event.action":"login"`,
+      `"event.action":"view","event":{"action":"login"}`,
+      `"log.level":"fatal"`,
+      `"event":{"action":"login"}`,
+      `"event.action":null,"event":{"action":"login"}`,
+      `"app.errors":[{"http.status":503}]`,
+    ])
+      == [
+        "start_condition [10, 20, 30] end_condition",
+        "start_condition [40, 50, 60] end_condition",
+      ]
+  })
+}
+
 // Python logs a name that isn't UTF-8 in this way. These are José and Josè, from Latin-1.
 test "ids that differ only in half a character are different users" with scenarios {
   with_tool(() => {
