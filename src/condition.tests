@@ -145,6 +145,7 @@ fn steps_named(filter: Filter) -> Set<List<Text>> {
 table Key | text: Str | written: Str {
   word    | "a"       | "a"
   quoted  | "a.a"     | "`a.a`"
+  longer  | "a.a.a"   | "`a.a.a`"
 }
 
 // What a comparison sees of a value. A list or an object is its JSON text.
@@ -325,8 +326,13 @@ fn Data.objects(self) -> List<Object> {
 
 // Returns the field's values other than null.
 fn Field.values(self, scopes: [Object]) -> List<Data> {
-  var values: List<Data> = [:object(scopes.reversed()[Int(@carets) % scopes.size])]
-  for key in @parents + [@last] {
+  scope = scopes.reversed()[Int(@carets) % scopes.size]
+  whole_name = (@parents + [@last]).map(key => key.text).join(".")
+  whole = scope.members.last_where(member => member.0.text == whole_name)
+  keys = if whole is some(member) { [member.0] } else { @parents + [@last] }
+
+  var values: List<Data> = [:object(scope)]
+  for key in keys {
     values = values
       .flat_map(value => value.objects())
       .filter_map(object => object.members.last_where(member => member.0 == key)?.1)
@@ -431,7 +437,9 @@ fn Rule.holds(self, scopes: [Object]) -> Bool {
 fn draw_object(edit rng: random.Rng, scalars: [Scalar], depth: Int) -> Object {
   var members = List<(Key, Data)>()
   for key in Key.all {
-    if rng.below(5) > 0 { members.push((key, draw_data(edit rng, scalars, depth))) }
+    // The longer name hides most fields of several steps, so it's rarer.
+    is_present = rng.below(5) < if key is :longer { 1 } else { 4 }
+    if is_present { members.push((key, draw_data(edit rng, scalars, depth))) }
   }
 
   Object { members }

@@ -144,6 +144,38 @@ test "a dotted field is one name, or a path through objects" {
   expect dotted.read(1, line).user == User("ann")
 }
 
+// Each way of logging `a.b.c` has its own id, so the id that's found shows which member was read.
+const a_b_c_members: List<List<Text>> = [
+  ["", `"a.b.c":1,`, `"a.b.c":null,`],
+  ["", `"a.b":{"c":2},`, `"a.b":null,`],
+  ["", `"a":{"b":{"c":3}},`, `"a":{"b.c":4},`, `"a":{"b.c":5,"b":{"c":6}},`, `"a":7,`],
+]
+
+test "a condition finds the field that --user-field does, wherever it stands" {
+  for whole in a_b_c_members[0] {
+    for parent in a_b_c_members[1] {
+      for nested in a_b_c_members[2] {
+        object = "\{{whole}{parent}{nested}\"time\":0,\"items\":[\{}]}"
+        id = LogFormat { ..plain_format(), user_field: "a.b.c" }.read(
+          1,
+          object,
+        ).user.text catch NotEvent.no_user {
+          "null"
+        }
+
+        for (line, start) in [
+          (object, "a.b.c = {id}"),
+          (object, "items.any(^a.b.c = {id})"),
+          ("\{\"time\":0,\"out.er\":[{object}]}", "out.er.any(a.b.c = {id})"),
+        ] {
+          format = LogFormat { ..plain_format(), user_field: "time", start: condition.parse(start) }
+          expect (line, start, format.read(1, line).is_start) == (line, start, true)
+        }
+      }
+    }
+  }
+}
+
 test "by default, each user is a clock" {
   expect read(`{"time":0,"user":7.0,"host":"web1"}`).clock() == `"7"`
 }
