@@ -68,6 +68,8 @@ None.
 - Blank lines are ignored. If a line repeats a name, its last value counts.
 - In a condition, a comparison with a null or between types is false, apart from `= null`. So
   `a = b` is false if both are missing, and `a != b` is true.
+- Only a field's whole name is tried as one member, so `a.b.c` doesn't find `{"a":{"b.c":1}}`. The
+  whole name is its steps with dots between them, even if some are in backticks.
 - A dotted field is null if a step on the way to it is missing, or is a null, a text, a number, true
   or false.
 - A dotted field that goes through a list has a value in each of the list's objects, and its other

@@ -76,10 +76,16 @@ fn any_value(
   }
 }
 
-// Tests what a field leads to: one node for each object of a list that it goes through, and none
-// if a step on the way has no objects. `parse` has checked that no name steps out of the event.
+// Tests what a field leads to. That's the member with its whole name, if there is one. Otherwise
+// it's one node for each object of a list that the steps go through, and none if a step on the way
+// has no objects. `parse` has checked that no name steps out of the event.
 fn any_node(name: Name, scopes: [Node], test: fn(Node) -> Bool) -> Bool {
-  any_below(scopes[scopes.size - 1 - name.levels_up], name.text, test)
+  object = scopes[scopes.size - 1 - name.levels_up]
+  if name.text.has(dotted.separator) and object.get(dotted.whole_name(name.text)) is some(member) {
+    return test(member)
+  }
+
+  any_below(object, name.text, test)
 }
 
 fn any_below(object: Node, steps: Str, test: fn(Node) -> Bool) -> Bool {

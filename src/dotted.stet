@@ -34,6 +34,9 @@ pub fn join_steps(condition: Str) -> Text {
   joined
 }
 
+// Returns such a name with dots between its steps, as a log may have it.
+pub fn whole_name(joined: Str) -> Text { joined.replace("\0", ".") }
+
 // Reads a field or a keyword. Returns it as one name, or none if it has no dot.
 fn read_dotted(edit scanner: Scanner) -> Text? {
   var carets = ""
