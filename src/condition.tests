@@ -532,3 +532,88 @@ test "a field is null however far above it the event stops" {
   expect meets(event, "{field} = null and {field} != 0 and 0 != {field} and {field} != {field}")
   expect not meets(event, "{field} != null or {field} = 0 or {field} <= {field} or {field}")
 }
+
+// Values that are easy to mistake for each other, or to tell apart wrongly. Both a log and a
+// condition can have these.
+const close_values: List<Text> = [
+  "0",
+  "-0",
+  "-0.0",
+  "0e99",
+  "1",
+  "1.0",
+  "10e-1",
+  "-1",
+  "10",
+  "1e1",
+  "0.1",
+  "2.5",
+  "25e-1",
+  "9007199254740992",
+  "9007199254740993",
+  "9007199254740993.0",
+  "9223372036854775807",
+  "9223372036854775807.0",
+  "9223372036854775808",
+  "-9223372036854775808",
+  "-9223372036854775808.0",
+  "-9223372036854775809",
+  "1e30",
+  "1000000000000000000000000000000",
+  "1e400",
+  "10e399",
+  "1e-400",
+  "1e99999999999999999999",
+  "10e99999999999999999999",
+  "1e99999999999999999998",
+  "true",
+  "false",
+  `"true"`,
+  `"1"`,
+  `"null"`,
+  `""`,
+  `"x"`,
+  `"X"`,
+  "\"\u{fffd}\"",
+  `"[1]"`,
+  `"{}"`,
+  `"2027-01-07"`,
+  `"2027-01-07T00:00:00Z"`,
+  `"2027-01-07T01:00:00+01:00"`,
+  `"2016-12-31T23:59:60Z"`,
+]
+
+const only_logged: List<Text> = ["null", "[1]", "\{}", `"\u0078"`, `"\ud800"`]
+
+const only_written: List<Text> = [
+  "2027-01-07", "2027-01-07T01:00:00+01:00", "2027-01-07T00:00:00.000001Z", "2017-01-01",
+]
+
+test "a in (x, y) matches exactly the events that a = x or a = y does" {
+  written = close_values + only_written
+  events = (close_values + only_logged).map(value => "\{\"a\":{value}}") + ["\{}"]
+  for i, x in written {
+    for y in written[i..] {
+      listed = parse("a in ({x}, {y})")
+      spelled_out = parse("a = {x} or a = {y}")
+      for event in events {
+        document = json.parse(event)
+        expect (x, y, event, listed.is_met_by(document.root()))
+          == (x, y, event, spelled_out.is_met_by(document.root()))
+      }
+    }
+  }
+}
+
+test "any list matches what its comparisons do" (chosen: List<u8>, logged: List<u8>, left: u8) {
+  written = close_values + only_written
+  loggable = close_values + only_logged
+  list = chosen.map(index => written[Int(index) % written.size])
+  objects = logged.map(index => "\{\"b\":{loggable[Int(index) % loggable.size]}}")
+  event = "\{\"a\":[{objects.join(",")}]}"
+  for side in ["a.b", written[Int(left) % written.size]] {
+    expected = list.any(value => meets(event, "{side} = {value}"))
+    expect meets(event, "{side} in ({list.join(",")})") == expected
+    expect meets(event, "{side} not in ({list.join(",")})") == not expected
+  }
+}
