@@ -29,6 +29,7 @@ None.
     skipped lines when the log isn't piped in. Standard error's file is treated as in rule 10.
 14. No record of a late event or a skipped line is placed, reported or skipped when it comes back
     through a pipe. README.md gives the limits of how one is known.
+15. `a in (x, y)` matches exactly the events that `a = x or a = y` does.
 
 ## Other rules
 - An event whose user has no open session opens one, even if it doesn't meet the start condition.

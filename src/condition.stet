@@ -4,8 +4,19 @@ import filters { Comparison, Filter, Name, Operand, Value }
 import json { Node }
 import time
 import ./dotted
+import ./value_set { ValueSet }
 
-pub type Condition { filter: Filter }
+pub type Condition { predicate: Predicate }
+
+// A Filter, with each `in (…)` list as a set.
+type Predicate =
+  | all_of(List<Predicate>)
+  | any_of(List<Predicate>)
+  | none_of(List<Predicate>)
+  | exists(Name, Predicate)
+  | compare(Operand, Comparison, Operand)
+  | one_of(Operand, ValueSet)
+  | is_null(Operand)
 
 pub data Invalid { message: Text }
 
@@ -17,18 +28,31 @@ pub fn parse(text: Str) -> Condition {
   }
 
   filter = filters.parse(dotted.join_steps(text)) catch _ { panic("joining steps keeps it valid") }
-  Condition { filter }
+  Condition { predicate: prepare(filter) }
 }
 
-pub fn Condition.is_met_by(self, event: Node) -> Bool { passes(@filter, [event]) }
+fn prepare(filter: Filter) -> Predicate {
+  match filter {
+    :all_of(parts) => :all_of(parts.map(prepare))
+    :any_of(parts) => :any_of(parts.map(prepare))
+    :none_of(parts) => :none_of(parts.map(prepare))
+    :exists(name, inner) => :exists(name, prepare(inner))
+    :compare(left, comparison, right) => :compare(left, comparison, right)
+    :one_of(operand, values) =>
+      :one_of(operand, ValueSet(values.map(value => written_value(value, is_time(operand)))))
+    :is_null(operand) => :is_null(operand)
+  }
+}
+
+pub fn Condition.is_met_by(self, event: Node) -> Bool { passes(@predicate, [event]) }
 
 // `scopes` is the event, followed by the object of each `any(…)` that the filter is inside.
 //
 // A log has no schema, so a field may have any type. The library leaves a comparison between types
 // undecided, and with it the whole filter. Here just that comparison is false, as one with a null
 // is, so that `status != 200` is true when the status is "timeout".
-fn passes(filter: Filter, scopes: [Node]) -> Bool {
-  match filter {
+fn passes(predicate: Predicate, scopes: [Node]) -> Bool {
+  match predicate {
     :all_of(parts) => parts.all(part => passes(part, scopes))
     :any_of(parts) => parts.any(part => passes(part, scopes))
     :none_of(parts) => not parts.any(part => passes(part, scopes))
@@ -42,8 +66,9 @@ fn passes(filter: Filter, scopes: [Node]) -> Bool {
         any_value(right, scopes, reads_times, b => compares(a, comparison, b))
       })
     }
-    :one_of(operand, values) =>
-      values.any(value => passes(:compare(operand, :equal, :value(value)), scopes))
+    // A text may match one of the list's texts as it is, or one of its times when it's read as one.
+    :one_of(operand, values) => any_value(operand, scopes, false, found => is_among(found, values))
+      or (values.has_times and any_value(operand, scopes, true, found => is_among(found, values)))
     :is_null(:field(name)) => not any_node(name, scopes, node => node.has_value())
     :is_null(:value(value)) => value is :null
   }
@@ -59,6 +84,11 @@ fn compares(left: Compared, comparison: Comparison, right: Compared) -> Bool {
   filter.evaluate(_ => none, (_, _) => none) == true
 }
 
+// A condition can't have half a character, so no text with one is in its list.
+fn is_among(found: Compared, values: ValueSet) -> Bool {
+  found.exact_json is none and values.has(found.value)
+}
+
 fn is_time(operand: Operand) -> Bool { operand is :value(:time(_) | :date(_)) }
 
 fn any_value(
@@ -68,8 +98,7 @@ fn any_value(
   test: fn(Compared) -> Bool,
 ) -> Bool {
   match operand {
-    :value(:text(text)) => test(Compared { value: text_value(text, reads_times) })
-    :value(value) => test(Compared { value })
+    :value(value) => test(Compared { value: written_value(value, reads_times) })
     :field(name) => any_node(name, scopes, node => {
       test(Compared { value: value_of(node, reads_times), exact_json: exact_json(node) })
     })
@@ -100,6 +129,10 @@ fn objects_in(node: Node) -> List<Node> {
     :list(items) => items.filter(item => item.value() is :object(_))
     else => []
   }
+}
+
+fn written_value(value: Value, reads_times: Bool) -> Value {
+  if value is :text(text) { text_value(text, reads_times) } else { value }
 }
 
 fn value_of(node: Node, reads_times: Bool) -> Value {

@@ -122,8 +122,9 @@ test "every short text is refused, or names the fields that the library finds in
     }
 
     text.add(")")
-    condition = parse(text) catch _ { continue }
-    expect (text, steps_named(condition.filter)) == (text, steps_named(filters.parse(text)))
+    _ = parse(text) catch _ { continue }
+    joined = filters.parse(dotted.join_steps(text))
+    expect (text, steps_named(joined)) == (text, steps_named(filters.parse(text)))
   }
 }
 
