@@ -60,7 +60,8 @@ fn is_record(report: Report, line: [u8]) -> Bool {
 
 // Whether it's the record of a late event or of a skipped line.
 pub fn is_own_record(node: Node) -> Bool {
-  has_members_of(:late, node) or has_members_of(:skipped, node)
+  // This is asked of every piped line, and the one name that both have rules most of them out.
+  node.get("line") is not none and (has_members_of(:late, node) or has_members_of(:skipped, node))
 }
 
 fn has_members_of(report: Report, node: Node) -> Bool {
