@@ -662,6 +662,25 @@ test "a condition still tells a number from a text, though they're one user" wit
   })
 }
 
+test "an event in a leap second comes before those of the next day" with scenarios {
+  with_tool(() => {
+    log = [
+      `{"time":"2016-12-31T23:59:59Z","user":"ann","event":"login"}`,
+      `{"time":"2016-12-31T23:59:60.700Z","user":"ann","event":"buy"}`,
+      `{"time":"2017-01-01T00:00:00.200Z","user":"ann","event":"logout"}`,
+      `{"time":"2017-01-01T05:29:60.5+05:30","user":"bob"}`,
+    ]
+    expect run_command(usual, input: lines(log)) == CommandResult {
+      stdout: `{"user":"ann","start":"2016-12-31T23:59:59.000Z","end":"2017-01-01T00:00:00.200Z",`
+        + `"duration_seconds":1.2,"start_reason":"start_condition","end_reason":"end_condition",`
+        + "\"event_count\":3,\"events\":[{log[..3].join(",")}]}\n"
+        + `{"user":"bob","start":"2016-12-31T23:59:59.999999Z","end":"2016-12-31T23:59:59.999999Z",`
+        + `"duration_seconds":0,"start_reason":"activity","end_reason":"end_of_input",`
+        + "\"event_count\":1,\"events\":[{log[3]}]}\n",
+    }
+  })
+}
+
 test "a visitor with an empty id is skipped, and makes nothing late" with scenarios {
   with_tool(() => {
     log = [
