@@ -50,6 +50,75 @@ test "the smallest and largest times" {
     is none
 }
 
+fn logged_at(text: Str) -> Text { "\{\"user\":\"ann\",\"time\":\"{text}\"}" }
+
+type Year = Int where 1 <= it <= 9998
+type OffsetMinutes = Int where -1439 <= it <= 1439
+
+test "in any zone, the seconds around a leap second stay in order" (
+  year: Year,
+  is_june: Bool,
+  offset: OffsetMinutes,
+  digits: u32,
+) {
+  last_minute = time.parse("{year.zero_pad(4)}-{if is_june { "06-30" } else { "12-31" }}T23:59:00Z")
+    else panic("not a time")
+  sign = if offset < 0 { "-" } else { "+" }
+  (hours, minutes) = ((offset.abs() / 60).zero_pad(2), (offset.abs() % 60).zero_pad(2))
+  zone = each("{sign}{hours}:{minutes}", "{sign}{hours}{minutes}")
+  drawn = ".{(Int(digits) % 1_000_000).zero_pad(6)}"
+  for (fraction, micros) in [
+    ("", 0),
+    (drawn[..], Int(digits) % 1_000_000),
+    (".9999999999", 999_999),
+  ] {
+    part = 1us * micros
+    for (minute, second, expected) in [
+      (last_minute, "59", last_minute + 59s + part),
+      (last_minute, "60", last_minute + 1m - 1us),
+      (last_minute + 1m, "00", last_minute + 1m + part),
+    ] {
+      local = "{minute + 1m * offset}"
+      text = "{local.first_bytes("2016-12-31T23:59:".size)}{second}{fraction}{zone}"
+      expect (text, read(logged_at(text)).time) == (text, expected)
+    }
+  }
+}
+
+test "a leap second may be spelled as any other time, and counts in the years 0 to 9999" {
+  for (text, expected) in [
+    ("2016-12-31 23:59:60z", "2016-12-31T23:59:59.999999Z"),
+    ("2017-01-01t00:59:60.60+01", "2016-12-31T23:59:59.999999Z"),
+    ("1969-12-31T23:59:60.5Z", "1969-12-31T23:59:59.999999Z"),
+    ("9999-12-31T23:59:60Z", "9999-12-31T23:59:59.999999Z"),
+  ] {
+    expect (text, "{read(logged_at(text)).time}") == (text, expected)
+  }
+
+  expect read(logged_at("0000-01-01T00:59:60+01:00")) fails NotEvent.bad_time
+}
+
+test "a 60th second isn't a time where no leap second can be" {
+  expect read(
+    logged_at(
+      each(
+        "2016-12-31T12:00:60Z",
+        "2016-12-30T23:59:60Z",
+        "2016-12-31T23:59:60+05:30",
+        "2016-12-31T23:59:61Z",
+        "2016-12-31T23:59:60",
+        "2016-12-31T23:59:60.Z",
+        "2016-12-31T23:59:6é",
+      )
+    )
+  ) fails NotEvent.bad_time
+}
+
+test "a condition reads a leap second as the second after it" {
+  format = LogFormat { ..plain_format(), start: condition.parse("time = 2017-01-01T00:00:00.7Z") }
+  expect format.read(1, logged_at("2016-12-31T23:59:60.7Z")).is_start
+}
+
 test "milliseconds aren't mistaken for seconds" {
   expect read(`{"time":1799312400000,"user":"ann"}`) fails NotEvent.bad_time
 }

@@ -681,6 +681,16 @@ test "an event in a leap second comes before those of the next day" with scenari
   })
 }
 
+test "events in one leap second tie, and keep the order of their lines" with scenarios {
+  with_tool(() => {
+    seconds = ["60.9", "59.999999", "60.1", "59.999998"]
+    log = seconds.map(second => "\{\"time\":\"2016-12-31T23:59:{second}Z\",\"user\":\"ann\"}")
+    session = json.parse(run_command(usual, input: log.join("\n")).stdout)
+    expect session.at("events").items().map(event => event.json())
+      == [log[3], log[0], log[1], log[2]]
+  })
+}
+
 test "a visitor with an empty id is skipped, and makes nothing late" with scenarios {
   with_tool(() => {
     log = [
