@@ -51,6 +51,9 @@ None.
   and the exit code is 1. Its time makes nothing late and ends no session, and its clock isn't
   counted.
 - Events with the same time keep the order of their lines. Times are compared to the microsecond.
+- A leap second can only be at 23:59:60 UTC on June 30 or December 31, and any other 60th second
+  isn't a time. `--shift` is added to the microsecond that it counts as. A condition reads it as the
+  first second of the next day.
 - A gap of exactly the idle timeout keeps a session open, and an event that's behind by exactly the
   skew isn't late.
 - Only the log's times count, never the clock. So on a live stream, an idle session is written when

@@ -136,11 +136,27 @@ fn plain_digits(number: Str) -> Text? {
 
 fn read_time(node: Node, unit: EpochUnit) -> Moment {
   match node.value() {
-    :text(text) => time.parse(text) else fail NotEvent.bad_time
+    :text(text) => text_time(text) else fail NotEvent.bad_time
     :number(number) => epoch_time(number, unit) else fail NotEvent.bad_time
     :missing | :null => fail NotEvent.no_time
     else => fail NotEvent.bad_time
   }
+}
+
+const seconds_at = "2016-12-31T23:59:".size
+
+// A leap second counts as the last microsecond before it. The library would read it as the second
+// after, and so put it behind later events.
+fn text_time(text: Str) -> Moment? {
+  if text.bytes.slice(seconds_at, seconds_at + 2) != "60".bytes { return time.parse(text) }
+
+  // The library knows where one may be. It finds the one that ends the year 9999 too large.
+  _ = time.Timestamp.parse(text) catch e {
+    if e is :malformed { return none }
+  }
+
+  second_before = try time.parse("{text[..seconds_at]}59{text[seconds_at + 2..]}")
+  Moment.from_seconds(second_before.seconds()) + (1s - 1us)
 }
 
 // Drops anything finer than a microsecond. Returns none outside the years 0 to 9999.
