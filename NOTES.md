@@ -1,7 +1,10 @@
 # Notes
 
 ## Open questions
-None.
+- Should a file that begins with a message still count as an earlier file of skipped lines, or as an
+  earlier report? It does for now, since either may have shared standard error's file. But sessions
+  that were saved by `> all 2>&1` can begin that way too, and `--skipped all` or `--late all` then
+  replaces them.
 
 ## Rules that must always hold
 1. No event is lost or repeated, however wrong the clocks are: each is in exactly one session, or in

@@ -1,4 +1,5 @@
 # Reviews
+Of the bugs below, 3 and 6 are still open. The others have been mended.
 
 ## 2027-01-07, at 492d78d
 Four bugs, all at the edges. None was found in grouping, lateness, quorums or shifts.
