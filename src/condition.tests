@@ -613,7 +613,7 @@ test "any list matches what its comparisons do" (chosen: List<u8>, logged: List<
   objects = logged.map(index => "\{\"b\":{loggable[Int(index) % loggable.size]}}")
   event = "\{\"a\":[{objects.join(",")}]}"
   for side in ["a.b", written[Int(left) % written.size]] {
-    expected = list.any(value => meets(event, "{side} = {value}"))
+    expected = written.any(value => list.has(value) and meets(event, "{side} = {value}"))
     expect meets(event, "{side} in ({list.join(",")})") == expected
     expect meets(event, "{side} not in ({list.join(",")})") == not expected
   }
