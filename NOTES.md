@@ -1,38 +1,29 @@
 # Notes
 
-## Open questions
-- Should a file that begins with a message still count as an earlier file of skipped lines, or as an
-  earlier report? It does for now, since either may have shared standard error's file. But sessions
-  that were saved by `> all 2>&1` can begin that way too, and `--skipped all` or `--late all` then
-  replaces them.
-
 ## Rules that must always hold
 1. No event is lost or repeated, however wrong the clocks are: each is in exactly one session, or in
    the late report.
-2. A session has one user's events, in timestamp order. In every rule, an event's time is the one
-   that it has after any `--shift`.
-3. No gap between consecutive events of a session is longer than the idle timeout.
-4. An event that meets the end condition is the last of its session, and one that meets the start
+2. A session has one user's events, in timestamp order, with no gap longer than the idle timeout. In
+   every rule, an event's time is the one that it has after any `--shift`.
+3. An event that meets the end condition is the last of its session, and one that meets the start
    condition is the first.
-5. An event is late only if `--quorum` different clocks have each given an earlier line that's more
-   than the skew ahead of it, and then it always is.
-6. A sitting is never cut in two without cause, and the reason given for its end is true.
-7. The log that's being read is never overwritten, unless it's behind a pipe and rule 10 allows it.
-8. `a != b` and `not a = b` give the same sessions, whatever the fields are and whatever the event
-   holds. So do `not in`, `not like`, `not contains` and `not starts_with`, and `not` before their
-   plain forms.
-9. In a condition, a missing field is null, however deep it is.
-10. `--late` never empties or overwrites a file that has anything in it, unless that's an earlier
-    report. The file that standard error goes to is the shell's to open, and isn't looked into.
-11. Two numeric ids with the same whole value, up to 30 digits, are one user. Two with different
-    values never are.
-12. Unless a write fails, every line that's skipped is in the `--skipped` file exactly once, and no
-    other line is.
-13. `--skipped` never empties or overwrites a file with anything in it, except an earlier file of
-    skipped lines when the log isn't piped in. Standard error's file is treated as in rule 10.
-14. No record of a late event or a skipped line is placed, reported or skipped when it comes back
-    through a pipe. README.md gives the limits of how one is known.
-15. `a in (x, y)` matches exactly the events that `a = x or a = y` does.
+4. An event is late exactly when `--quorum` different clocks have each given an earlier line that's
+   more than the skew ahead of it.
+5. A sitting is never cut in two without cause, and the reason given for its end is true.
+6. `--late` and `--skipped` never empty or overwrite a file that has anything in it, except an
+   earlier file of their own kind, and `--skipped` not even that if the log is piped in. A file that
+   begins with `sessionize: ` counts as an earlier one, and standard error's file isn't looked into.
+   Even those are never overwritten if they're the log, unless it's hidden behind a pipe.
+7. Unless a write fails, every line that's skipped is in the `--skipped` file exactly once, and no
+   other line is.
+8. No record of a late event or a skipped line is placed, reported or skipped when it comes back
+   through a pipe, so long as it can be known by its members.
+9. Two numeric ids with the same whole value, up to 30 digits, are one user. Two with different
+   values never are.
+10. In a condition, a missing field is null, however deep it is.
+11. A condition's short forms match exactly what its long ones do, whatever the event holds. So
+    `a != b` is `not a = b`, and likewise for `not in`, `not like`, `not contains` and
+    `not starts_with`. And `a in (x, y)` is `a = x or a = y`.
 
 ## Other rules
 - An event whose user has no open session opens one, even if it doesn't meet the start condition.
@@ -94,7 +85,7 @@
   Only an error that fails the run, such as a read error, is reported after that.
 - SIGINT, SIGTERM, SIGHUP or a read error ends the log there. What was read is written, and the tool
   then ends by that signal, or with 2. It waits for a slow reader however many signals come, except
-  that a second Ctrl-C ends it at once, and loses what's left.
+  that a Ctrl-C after any of them ends it at once, and loses what's left.
 - A line that a signal or a read error cuts short is dropped, unless all of its object had come.
 - One of the tool's own records in a piped log gives exit code 2, even if a signal came too. It's
   known by its members as a report's first line is, so one that repeats a name is an ordinary line.
@@ -116,6 +107,7 @@
   LF follows. Its `reason` has a field's name as it is, even where the message escapes a character
   that a terminal would act on.
 - A run that's refused, or whose log can't be opened, changes neither the late report nor the
-  `--skipped` file. If one of them can't be created, the other isn't emptied.
+  `--skipped` file. If one of them can't be created, the other isn't emptied, except that a
+  `--skipped` device or socket that can't be opened still empties the late report.
 - An earlier file of skipped lines is known by its first line, as a report is, but with the three
   names `line`, `reason` and `text`. In either, a first line of 1 GiB or more isn't recognized.
