@@ -1,45 +1,16 @@
-// These tests run the real main on a simulated machine.
+// These tests run the real main on a simulated machine. So do those in scenes/, by topic.
 import file_details
-import json
 import unix
 import server/scenarios {
   CommandResult, becomes_true, read_file, read_file_bytes, run_command, start_command, write_file,
 }
-
-const conditions = `--start 'event = "login"' --end 'event = "logout"'`
-const usual = conditions + " --idle 60s --skew 5s --late late"
-
-const login = `{"time":10,"user":"ann","event":"login"}`
-const logout = `{"time":20.5,"user":"ann","event":"logout"}`
-const delayed = `{"time":18,"user":"ann","event":"search"}`
-const too_late = `{"time":15,"user":"ann","event":"view"}`
-const stray = `{"time":90,"user":"b\"ob","event":"view"}`
-
-fn lines(texts: [Str]) -> Text { texts.map(text => "{text}\n").join("") }
-
-fn sample_log() -> Text { lines([login, logout, delayed, "", too_late, stray]) }
-
-fn ann_session() -> Text {
-  `{"user":"ann","start":"1970-01-01T00:00:10.000Z","end":"1970-01-01T00:00:20.500Z",`
-    + `"duration_seconds":10.5,"start_reason":"start_condition","end_reason":"end_condition",`
-    + `"event_count":3,"events":[`
-    + "{login},{delayed},{logout}]}\n"
+import ./scenes/helpers {
+  Sample, ann_session, bob_session, delayed, keeping, late_record, left_logged_in, left_open, lines,
+  login, login_to_logout, logout, no_user_record, object_of, record_of, regroup_skipped, regrouped,
+  sample_log, six_names, stray, timed_out, too_late, usual,
 }
 
-fn bob_session() -> Text {
-  `{"user":"b\"ob","start":"1970-01-01T00:01:30.000Z","end":"1970-01-01T00:01:30.000Z",`
-    + `"duration_seconds":0,"start_reason":"activity","end_reason":"end_of_input",`
-    + `"event_count":1,"events":[`
-    + "{stray}]}\n"
-}
-
-fn late_record() -> Text {
-  `{"line":5,"user":"ann","time":"1970-01-01T00:00:15.000Z","behind_seconds":5.5,"behind_line":2,`
-    + `"event":`
-    + "{too_late}}\n"
-}
-
-fn with_tool(scene: fn()) {
+pub fn with_tool(scene: fn()) {
   scenarios.run(main, autostart: false, files: [("log", sample_log())], scene)
 }
 
@@ -225,10 +196,6 @@ fn expect_replaced_if(is_replaced: Bool, contents: [u8], name: Str = "late") {
     expect read_file_bytes("late") == copy contents
   }
 }
-
-fn object_of(names: [Text]) -> Text { "\{" + names.map(name => "\"{name}\":null").join(",") + "}" }
-
-const six_names: List<Text> = ["behind_line", "behind_seconds", "event", "line", "time", "user"]
 
 test "an object starts a report if it has a late record's members, and no more" with scenarios {
   with_tool(() => {
@@ -586,18 +553,6 @@ test "in a condition, each id is equal to itself and to no other" {
   }
 }
 
-// The record of a session whose times are these seconds since 1970.
-fn record_of(user: Str, start: Int, end: Int, reasons: (Str, Str), events: [Str]) -> Text {
-  "\{\"user\":\"{user}\","
-    + "\"start\":\"{Moment.from_seconds(start)}\",\"end\":\"{Moment.from_seconds(end)}\","
-    + "\"duration_seconds\":{end - start},"
-    + "\"start_reason\":\"{reasons.0}\",\"end_reason\":\"{reasons.1}\","
-    + "\"event_count\":{events.size},\"events\":[{events.join(",")}]}\n"
-}
-
-const login_to_logout = ("start_condition", "end_condition")
-const left_open = ("activity", "end_of_input")
-
 test "a whole number is one user, however it's written" with scenarios {
   with_tool(() => {
     write_file("late", "sessionize: line 1 was skipped: it has no \"user\"\n")
@@ -764,8 +719,6 @@ test "a line with no id has a message and no other effect" (visits: List<Visit>)
   })
 }
 
-const left_logged_in = ("start_condition", "end_of_input")
-
 // The clock on web8 is 90 seconds fast.
 const fast_log: List<Text> = [
   `{"time":100,"user":"ann","event":"login","host":"web1"}`,
@@ -836,8 +789,6 @@ test "with a quorum of two, one fast clock makes nothing late" with scenarios {
     expect read_file("late") == ""
   })
 }
-
-const timed_out = ("start_condition", "idle_timeout")
 
 test "an event a year ahead times out only its own user's session" with scenarios {
   with_tool(() => {
@@ -965,24 +916,6 @@ test "the clock that may be fast is named as JSON, and ties go to the first line
     expect result.stderr
       == "sessionize: clock {clock} may be fast: line 4 was 5.000001s behind line 1\n"
   })
-}
-
-const keeping = usual + " --skipped skipped"
-
-const no_user_record = `{"line":2,"reason":"it has no \"user\"","text":"{\"time\":11}"}`
-
-// Groups the file of skipped lines as a log, with a session for each record.
-fn regroup_skipped() -> CommandResult {
-  fields = "--user-field reason --time-field line"
-  run_command("skipped {fields} --start false --end true --idle 1s --skew 0s --late late2")
-}
-
-// The session that `regroup_skipped` makes of a record.
-fn regrouped(record: Str) -> Text {
-  document = json.parse(record)
-  reason = document.at("reason").json()
-  line = document.at("line").int()
-  record_of(reason[1..reason.size - 1], line, line, ("activity", "end_condition"), [record])
 }
 
 test "skipped lines are kept until the next run that starts" with scenarios {
@@ -1259,19 +1192,6 @@ test "a run that's refused doesn't create the file of skipped lines" with scenar
     expect run_command("{keeping} {each("log", "missing")}").exit_code == 2
     expect read_file("skipped") is none
   })
-}
-
-table Sample | text: Text                     | reason: Text {
-  event      | `{"time":100,"user":"ann"}`    | ""
-  earlier    | `{"time":1,"user":"bob"}`      | ""
-  blank      | ""                             | ""
-  prose      | `disk "c:\" is full`           | "it isn't JSON in UTF-8"
-  list       | "[1, 2]"                       | "it isn't a JSON object"
-  no_user    | `{"time":1,"user":""}`         | `it has no "user"`
-  bad_user   | `{"time":1,"user":true}`       | `its "user" isn't a text or a number`
-  no_time    | `{"user":"ann"}`               | `it has no "time"`
-  bad_time   | `{"time":"noon","user":"ann"}` | `its "time" isn't a time such as 2027-01-07T09:30:00Z, or seconds since 1970`
-  shifted    | `{"time":1,"user":"eve"}`      | `--shift moves its "time" outside the years 0 to 9999`
 }
 
 data Logged { sample: Sample, is_padded: Bool, has_cr: Bool }
