@@ -7,7 +7,7 @@ import server/scenarios {
 import ./scenes/helpers {
   Sample, ann_session, bob_session, delayed, keeping, late_record, left_logged_in, left_open, lines,
   login, login_to_logout, logout, no_user_record, object_of, record_of, regroup_skipped, regrouped,
-  sample_log, six_names, stray, timed_out, too_late, usual,
+  sample_log, sessions_of, six_names, stray, timed_out, too_late, usual,
 }
 
 pub fn with_tool(scene: fn()) {
@@ -349,144 +349,6 @@ test "a late event is measured from the first line that had the newest time" wit
     result = run_command(usual, input: lines([login, logout, tied, delayed, too_late, too_late]))
     expect read_file("late") == late_record() + late_record().replace(`"line":5`, `"line":6`)
     expect result.stderr == "sessionize: 2 late events; at worst, line 5 was 5.5s behind line 2\n"
-  })
-}
-
-// Runs the tool on events of one user, ten seconds apart, which have these other fields. Describes
-// each session by its start reason, its events' times and its end reason.
-fn sessions_of(start: Str, end: Str, fields: [Str]) -> List<Text> {
-  var log = ""
-  for index, others in fields {
-    comma = if others.is_empty() { "" } else { "," }
-    log.add("\{\"time\":{10 * (index + 1)},\"user\":\"ann\"{comma}{others}}\n")
-  }
-
-  options = "--start '{start}' --end '{end}' --idle 30m --skew 5s --late late"
-  result = run_command(options, input: log)
-  expect result.exit_code == 0 and result.stderr == ""
-  result.stdout.lines().map(line => {
-    record = json.parse(line)
-    times = record.at("events").items().map(event => event.at("time").int())
-    "{record.at("start_reason").text()} {times} {record.at("end_reason").text()}"
-  })
-}
-
-test "a direct visit doesn't come from our own site" with scenarios {
-  with_tool(() => {
-    start = each(
-      `referrer.host != "shop.example"`,
-      `not referrer.host = "shop.example"`,
-      "referrer.host = null",
-    )
-    expect sessions_of(start, "false", [`"referrer":{"host":"shop.example"}`, ""])
-      == ["activity [10] restart", "start_condition [20] end_of_input"]
-  })
-}
-
-test "a dotted field is null wherever the way to it ends" with scenarios {
-  with_tool(() => {
-    expect sessions_of("false", "auth.token.id = null", [
-      `"auth":{"token":{"id":1}}`,
-      "",
-      `"auth":null`,
-      `"auth":{"token":"expired"}`,
-      `"auth":{"token":{"id":0}}`,
-      `"auth":{"token":{}}`,
-    ])
-      == [
-        "activity [10, 20] end_condition",
-        "activity [30] end_condition",
-        "activity [40] end_condition",
-        "activity [50, 60] end_condition",
-      ]
-  })
-}
-
-test "a negated comparison holds when the parent is missing" with scenarios {
-  with_tool(() => {
-    expect sessions_of(`page.path not starts_with "/app"`, `device.os not in ("ios", "android")`, [
-      `"page":{"path":"/app/a"},"device":{"os":"ios"}`,
-      `"device":{"os":"android"}`,
-      `"page":{"path":"/app/b"}`,
-      `"page":{"path":"/app/c"},"device":{"os":"ios"}`,
-    ])
-      == [
-        "activity [10] restart",
-        "start_condition [20, 30] end_condition",
-        "activity [40] end_of_input",
-      ]
-  })
-}
-
-test "through a list, != is about every object, and a written any is about one" with scenarios {
-  with_tool(() => {
-    expect sessions_of("errors.code != 7", "errors.any(code != 7)", [
-      `"errors":[{"code":7}]`,
-      `"errors":[{"code":7},{"code":8}]`,
-      `"errors":[]`,
-      "",
-      `"errors":[{"code":8}]`,
-    ])
-      == [
-        "activity [10, 20] end_condition",
-        "start_condition [30] restart",
-        "start_condition [40] restart",
-        "start_condition [50] end_condition",
-      ]
-  })
-}
-
-test "through a list, a field is null only if no object has a value for it" with scenarios {
-  with_tool(() => {
-    expect sessions_of("errors.code = null", "errors.code != null", [
-      `"errors":[]`,
-      `"errors":[{"code":null},{}]`,
-      `"errors":[{},{"code":7}]`,
-    ]) == ["start_condition [10] restart", "start_condition [20, 30] end_condition"]
-  })
-}
-
-test "a parent may be missing on the right of a comparison, or inside any" with scenarios {
-  with_tool(() => {
-    expect sessions_of("to.host != from.host", "items.any(seller.id != ^user)", [
-      `"to":{"host":"a"},"from":{"host":"a"},"items":[{"seller":{"id":"ann"}}]`,
-      `"to":{"host":"a"}`,
-      `"to":{"host":"b"},"from":{"host":"b"},"items":[{"seller":{"id":"ann"}},{"sku":1}]`,
-    ]) == ["activity [10] restart", "start_condition [20, 30] end_condition"]
-  })
-}
-
-test "a dot in backticks, a text or a number isn't a step" with scenarios {
-  with_tool(() => {
-    expect sessions_of("`event.action` = \"a.b != c\"", "load.avg > 1.5 or job.done", [
-      `"load":{"avg":1.5}`,
-      `"event.action":"a.b != c"`,
-      `"event":{"action":"a.b != c"},"job":{"done":true}`,
-      `"load":{"avg":2}`,
-    ])
-      == [
-        "activity [10] restart",
-        "start_condition [20, 30] end_condition",
-        "activity [40] end_condition",
-      ]
-  })
-}
-
-test "a condition finds a member whose name has a dot in it" with scenarios {
-  with_tool(() => {
-    end = `log.level = "fatal" or app.errors.any(http.status >= 500)`
-    expect sessions_of(`event.action = "login"`, end, [
-      `"event.action":"login"`,
-      `"event.action":"view","event":{"action":"login"}`,
-      `"log.level":"fatal"`,
-      `"event":{"action":"login"}`,
-      `"event.action":null,"event":{"action":"login"}`,
-      `"app.errors":[{"http.status":503}]`,
-    ])
-      == [
-        "start_condition [10, 20, 30] end_condition",
-        "start_condition [40, 50, 60] end_condition",
-      ]
   })
 }
 

@@ -51,6 +51,25 @@ pub fn record_of(user: Str, start: Int, end: Int, reasons: (Str, Str), events: [
     + "\"event_count\":{events.size},\"events\":[{events.join(",")}]}\n"
 }
 
+// Runs the tool on events of one user, ten seconds apart, which have these other fields. Describes
+// each session by its start reason, its events' times and its end reason.
+pub fn sessions_of(start: Str, end: Str, fields: [Str]) -> List<Text> {
+  var log = ""
+  for index, others in fields {
+    comma = if others.is_empty() { "" } else { "," }
+    log.add("\{\"time\":{10 * (index + 1)},\"user\":\"ann\"{comma}{others}}\n")
+  }
+
+  options = "--start '{start}' --end '{end}' --idle 30m --skew 5s --late late"
+  result = run_command(options, input: log)
+  expect result.exit_code == 0 and result.stderr == ""
+  result.stdout.lines().map(line => {
+    record = json.parse(line)
+    times = record.at("events").items().map(event => event.at("time").int())
+    "{record.at("start_reason").text()} {times} {record.at("end_reason").text()}"
+  })
+}
+
 pub fn object_of(names: [Text]) -> Text {
   "\{" + names.map(name => "\"{name}\":null").join(",") + "}"
 }
