@@ -94,6 +94,11 @@ pub fn regrouped(record: Str) -> Text {
   record_of(reason[1..reason.size - 1], line, line, ("activity", "end_condition"), [record])
 }
 
+pub fn may_be_piped_log(problem: Str) -> CommandResult {
+  message = "--skipped may be the log that's piped in: {problem}, so remove it or choose another"
+  CommandResult { exit_code: 2, stderr: "sessionize: {message}\n" }
+}
+
 pub table Sample | text: Text                     | reason: Text {
   event          | `{"time":100,"user":"ann"}`    | ""
   earlier        | `{"time":1,"user":"bob"}`      | ""
