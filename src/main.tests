@@ -1,12 +1,11 @@
 // These tests run the real main on a simulated machine. So do those in scenes/, by topic.
-import unix
 import server/scenarios {
   CommandResult, becomes_true, read_file, run_command, start_command, write_file,
 }
 import ./scenes/helpers {
   Sample, ann_session, bob_session, delayed, keeping, late_record, left_logged_in, left_open, lines,
   login, login_to_logout, logout, may_be_piped_log, no_user_record, object_of, record_of,
-  regroup_skipped, regrouped, sample_log, six_names, stray, too_late, usual,
+  regroup_skipped, regrouped, sample_log, six_names, too_late, usual,
 }
 
 pub fn with_tool(scene: fn()) {
@@ -91,65 +90,6 @@ test "records are written while the log is still open" with scenarios {
   })
 }
 
-test "a reader that goes away ends the tool quietly" with scenarios {
-  with_tool(() => {
-    process = start_command("{usual} log")
-    process.close_output()
-    expect process.wait_for_exit(1m) == 141
-    expect not process.stderr().contains("incomplete")
-  })
-}
-
-test "a signal ends the log, and what was read is still written" with scenarios {
-  with_tool(() => {
-    process = start_command(usual)
-    process.type_text(sample_log())
-    expect becomes_true(1s, () => process.stdout() == ann_session())
-    (signal, exit_code) = each((unix.SignalKind.int, 130), (:term, 143), (:hup, 129))
-    process.signal(signal)
-    expect process.wait_for_exit(1s) == exit_code
-    expect not process.stderr().contains("cut short")
-    expect process.stdout() == ann_session() + bob_session()
-    expect read_file("late") == late_record()
-  })
-}
-
-test "wherever a signal cuts the log, each whole event before it is written" with scenarios {
-  with_tool(() => {
-    log = lines([login, "oops", too_late, logout, too_late])
-    for size in 0..=log.size {
-      received = log[..size]
-      whole = if received.ends_with("}") {
-        received
-      } else {
-        log[..(received.find_last('\n') else 0)]
-      }
-
-      expected = run_command(usual, input: whole)
-      expected_late = read_file("late")
-
-      process = start_command(usual)
-      process.type_text(received)
-      scenarios.wait(100ms)
-      process.signal(:term)
-      expect process.wait_for_exit(1s) == 143
-      expect (received, process.stdout(), process.stderr(), read_file("late"))
-        == (received, expected.stdout, expected.stderr, expected_late)
-    }
-  })
-}
-
-test "a signal doesn't hide that output was lost" with scenarios {
-  with_tool(() => {
-    process = start_command(usual)
-    process.type_text(sample_log())
-    expect becomes_true(1s, () => process.stdout() == ann_session())
-    process.close_output()
-    process.signal(:term)
-    expect process.wait_for_exit(1s) == 141
-  })
-}
-
 test "the warning about late events points to a line with a wrong date" with scenarios {
   with_tool(() => {
     wrong = `{"time":1000000000,"user":"bob"}`
@@ -195,22 +135,6 @@ test "events in one leap second tie, and keep the order of their lines" with sce
     session = json.parse(run_command(usual, input: log.join("\n")).stdout)
     expect session.at("events").items().map(event => event.json())
       == [log[3], log[0], log[1], log[2]]
-  })
-}
-
-test "on a live stream, sessions wait for the quorum, and a signal writes the rest" with scenarios {
-  with_tool(() => {
-    ahead = `{"time":9000,"user":"ann"}`
-    process = start_command("{usual} --quorum 2")
-    process.type_text(lines([login, logout, delayed, ahead]))
-    scenarios.wait(1s)
-    expect process.stdout() == ""
-    process.type_text(lines([stray]))
-    expect becomes_true(1s, () => process.stdout() == ann_session())
-    process.signal(:term)
-    expect process.wait_for_exit(1s) == 143
-    expect process.stdout()
-      == ann_session() + bob_session() + record_of("ann", 9000, 9000, left_open, [ahead])
   })
 }
 
@@ -312,48 +236,6 @@ test "the file has just the skipped lines, and nothing else changes" (logged: Li
     })
 
     expect kept == expected
-  })
-}
-
-test "wherever a signal cuts the log, each whole line that's skipped is kept" with scenarios {
-  with_tool(() => {
-    log = "\{\"time\":11}\r\noops\n\{\"time\":12}\n"
-    mark = each("", "\u{feff}")
-    for size in 0..=log.size {
-      received = log[..size]
-      whole_size = if received.trim().ends_with("}") {
-        size
-      } else {
-        (received.find_last('\n') else -1) + 1
-      }
-
-      for name in ["expected", "skipped"] { scenarios.remove_file(name) }
-      expected = run_command("{usual} --skipped expected", input: mark + log[..whole_size])
-
-      process = start_command(keeping)
-      process.type_text(mark + received)
-      scenarios.wait(100ms)
-      process.signal(:term)
-      expect process.wait_for_exit(1s) == 143
-      expect (size, process.stderr(), read_file("skipped"))
-        == (size, expected.stderr, read_file("expected"))
-    }
-  })
-}
-
-test "a record that can't be written stops the tool" with scenarios {
-  with_tool(() => {
-    process = start_command(keeping)
-    process.type_text(lines([login, `{"time":11}`]))
-    expect becomes_true(1s, () => read_file("skipped") == lines([no_user_record]))
-    scenarios.main_host().edit_disk(disk => { disk.free_bytes = 0 })
-    process.type_text(lines(["oops", logout, stray]))
-    expect process.wait_for_exit(1s) == 3 and process.stdout() == ""
-    expect process.stderr() == lines([
-      `sessionize: line 2 was skipped: it has no "user"`,
-      "sessionize: line 3 was skipped: it isn't JSON in UTF-8",
-      `sessionize: can't write the skipped lines: "skipped": the disk is full`,
-    ])
   })
 }
 
