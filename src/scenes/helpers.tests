@@ -4,6 +4,7 @@ import server/scenarios { CommandResult, run_command }
 
 const conditions = `--start 'event = "login"' --end 'event = "logout"'`
 pub const usual = conditions + " --idle 60s --skew 5s --late late"
+pub const keeping = usual + " --skipped skipped"
 
 pub const login = `{"time":10,"user":"ann","event":"login"}`
 pub const logout = `{"time":20.5,"user":"ann","event":"logout"}`
@@ -35,11 +36,10 @@ pub fn late_record() -> Text {
     + "{too_late}}\n"
 }
 
+// The reasons why a session starts and ends.
 pub const login_to_logout = ("start_condition", "end_condition")
 pub const left_open = ("activity", "end_of_input")
-
 pub const left_logged_in = ("start_condition", "end_of_input")
-
 pub const timed_out = ("start_condition", "idle_timeout")
 
 // The record of a session whose times are these seconds since 1970.
@@ -76,8 +76,6 @@ pub fn object_of(names: [Text]) -> Text {
 
 pub const six_names: List<Text> = ["behind_line", "behind_seconds", "event", "line", "time", "user"]
 
-pub const keeping = usual + " --skipped skipped"
-
 pub const no_user_record = `{"line":2,"reason":"it has no \"user\"","text":"{\"time\":11}"}`
 
 // Groups the file of skipped lines as a log, with a session for each record.
@@ -94,11 +92,15 @@ pub fn regrouped(record: Str) -> Text {
   record_of(reason[1..reason.size - 1], line, line, ("activity", "end_condition"), [record])
 }
 
-pub fn may_be_piped_log(problem: Str) -> CommandResult {
-  message = "--skipped may be the log that's piped in: {problem}, so remove it or choose another"
+// A run that wouldn't replace a file. The heading is the file's option, or `may_be_piped_log`.
+pub fn refusal(heading: Str, problem: Str) -> CommandResult {
+  message = "{heading}: {problem}, so remove it or choose another"
   CommandResult { exit_code: 2, stderr: "sessionize: {message}\n" }
 }
 
+pub const may_be_piped_log = "--skipped may be the log that's piped in"
+
+// Each kind of line, with the reason why it's skipped, if it is. That needs `--shift eve=9000y`.
 pub table Sample | text: Text                     | reason: Text {
   event          | `{"time":100,"user":"ann"}`    | ""
   earlier        | `{"time":1,"user":"bob"}`      | ""

@@ -4,30 +4,60 @@ import io
 import server/scenarios { CommandResult, read_file, read_file_bytes, run_command, write_file }
 import ../main { with_tool }
 import ./helpers {
-  ann_session, bob_session, keeping, late_record, lines, login, login_to_logout, logout,
-  may_be_piped_log, no_user_record, object_of, record_of, regroup_skipped, regrouped, sample_log,
-  six_names, usual,
+  ann_session, bob_session, keeping, late_record, left_logged_in, lines, login, login_to_logout,
+  logout, may_be_piped_log, no_user_record, object_of, record_of, refusal, regroup_skipped,
+  regrouped, sample_log, six_names, usual,
+}
+
+// One of the two files, with a log that gives it one record, and what else comes of that log.
+data Output { name: Text, log: Text, record: Text, sessions: Text, exit_code: Int, earlier: Text }
+
+fn late() -> Output {
+  Output {
+    name: "late",
+    log: sample_log(),
+    record: late_record(),
+    sessions: ann_session() + bob_session(),
+    exit_code: 0,
+    earlier: "an earlier report",
+  }
+}
+
+fn skipped() -> Output {
+  Output {
+    name: "skipped",
+    log: lines([login, `{"time":11}`]),
+    record: lines([no_user_record]),
+    sessions: record_of("ann", 10, 10, left_logged_in, [login]),
+    exit_code: 1,
+    earlier: "a file of skipped lines",
+  }
+}
+
+// Runs the tool with these contents in the output's file, once on a file and once through a pipe,
+// and checks all that becomes of them. `link` is another name to give the option.
+fn Output.expect_replaced_if(self, is_earlier: Bool, contents: [u8], link: Str? = none) {
+  path = link else @name
+  write_file("log", @log)
+  for source in ["log", "-"] {
+    write_file("late", late_record())
+    write_file(@name, contents)
+    result = run_command("{usual} --{@name} {path} {source}", input: @log)
+    may_be_log = @name == "skipped" and source == "-"
+    if contents.is_empty() or (is_earlier and not may_be_log) {
+      expect result.exit_code == @exit_code and result.stdout == @sessions
+      expect read_file(@name) == @record
+    } else {
+      heading = if may_be_log { may_be_piped_log } else { "--{@name}" }
+      problem = if is_earlier { "has an earlier run's skipped lines" } else { "isn't {@earlier}" }
+      expect result == refusal(heading, "\"{path}\" {problem}")
+      expect read_file_bytes(@name) == copy contents
+      expect @name == "late" or read_file("late") == late_record()
+    }
+  }
 }
 
 // ## --late
-
-fn not_a_report(name: Str) -> CommandResult {
-  message = "--late: \"{name}\" isn't an earlier report, so remove it or choose another"
-  CommandResult { exit_code: 2, stderr: "sessionize: {message}\n" }
-}
-
-// Runs the tool with these contents in the file "late", and checks all that becomes of them.
-fn expect_replaced_if(is_replaced: Bool, contents: [u8], name: Str = "late") {
-  write_file("late", contents)
-  result = run_command("{usual} --late {name} log")
-  if is_replaced {
-    expect result.exit_code == 0 and result.stdout == ann_session() + bob_session()
-    expect read_file("late") == late_record()
-  } else {
-    expect result == not_a_report(name)
-    expect read_file_bytes("late") == copy contents
-  }
-}
 
 test "an empty log leaves an empty report in place of the last one" with scenarios {
   with_tool(() => {
@@ -53,7 +83,8 @@ test "the late report doesn't replace a log that's piped in" with scenarios {
       `{"time":120,"user":"ann","event":"logout"}`,
     ])
     write_file("app.jsonl", log)
-    expect run_command("{usual} --late app.jsonl", input: log) == not_a_report("app.jsonl")
+    expect run_command("{usual} --late app.jsonl", input: log)
+      == refusal("--late", `"app.jsonl" isn't an earlier report`)
     expect read_file("app.jsonl") == log
 
     // The log is still good for a run with another report.
@@ -72,7 +103,8 @@ test "the late report doesn't replace another day's log" with scenarios {
     monday = lines([`{"line":12,"user":"ann","time":10,"event":"login"}`])
     write_file("mon.jsonl", monday)
     write_file("tue.jsonl", lines([`{"line":40,"user":"ann","time":86410,"event":"login"}`]))
-    expect run_command("{usual} --late mon.jsonl tue.jsonl") == not_a_report("mon.jsonl")
+    expect run_command("{usual} --late mon.jsonl tue.jsonl")
+      == refusal("--late", `"mon.jsonl" isn't an earlier report`)
     expect read_file("mon.jsonl") == monday
   })
 }
@@ -85,10 +117,10 @@ test "an object starts a report if it has a late record's members, and no more" 
         if ((chosen >> bit) & 1) == 1 { names.push(name) }
       }
 
-      expect_replaced_if(names == six_names, object_of(names))
-      expect_replaced_if(false, object_of(names + ["level"]))
+      late().expect_replaced_if(names == six_names, object_of(names))
+      late().expect_replaced_if(false, object_of(names + ["level"]))
       if names.first() is some(repeated) {
-        expect_replaced_if(false, object_of(names + [repeated]))
+        late().expect_replaced_if(false, object_of(names + [repeated]))
       }
     }
   })
@@ -122,14 +154,14 @@ test "a file's first line alone decides whether it's replaced" with scenarios {
     ]
 
     rest = each("", "\n", "\r\n", "\n{login}\n", "\n{record}\n")
-    for (first, is_report) in first_lines { expect_replaced_if(is_report, first + rest) }
-    expect_replaced_if(rest.is_empty(), rest)
+    for (first, is_report) in first_lines { late().expect_replaced_if(is_report, first + rest) }
+    late().expect_replaced_if(rest.is_empty(), rest)
   })
 }
 
 test "a file of any other bytes is left as it was" (contents: List<u8>) with scenarios {
   with_tool(() => {
-    expect_replaced_if(contents.is_empty() or contents.starts_with("sessionize: "), contents)
+    late().expect_replaced_if(contents.is_empty() or contents.starts_with("sessionize: "), contents)
   })
 }
 
@@ -139,15 +171,15 @@ test "a run can replace the last one's report, whatever its first event was" wit
     _ = run_command(usual, input: lines([logout, `{"time":1,"user":"\udce9",` + fields + "}"]))
     report = read_file("late") else ""
     expect report.contains(fields)
-    expect_replaced_if(true, report)
+    late().expect_replaced_if(true, report)
   })
 }
 
 test "a link is judged by what it leads to" with scenarios {
   with_tool(() => {
     file_details.make_symlink("late", "link")
-    expect_replaced_if(false, sample_log(), "link")
-    expect_replaced_if(true, late_record(), "link")
+    late().expect_replaced_if(false, sample_log(), "link")
+    late().expect_replaced_if(true, late_record(), "link")
   })
 }
 
@@ -156,32 +188,12 @@ test "a file that can't be read isn't replaced" with scenarios {
     contents = each("", late_record(), sample_log())
     write_file("late", contents)
     file_details.chmod("late", 0o200)
-    message = `--late: can't read "late": access is denied, so remove it or choose another`
-    expect run_command("{usual} log")
-      == CommandResult { exit_code: 2, stderr: "sessionize: {message}\n" }
+    expect run_command("{usual} log") == refusal("--late", `can't read "late": access is denied`)
     expect read_file("late") == contents
   })
 }
 
 // ## --skipped
-
-// Runs the tool with these contents in the file "skipped", once on a file and once through a pipe,
-// and checks all that becomes of them.
-fn expect_kept_unless(is_earlier: Bool, contents: [u8], name: Str = "skipped") {
-  log = lines([login, `{"time":11}`])
-  write_file("log", log)
-  for source in ["log", "-"] {
-    write_file("late", late_record())
-    write_file("skipped", contents)
-    result = run_command("{usual} --skipped {name} {source}", input: log)
-    if contents.is_empty() or (is_earlier and source == "log") {
-      expect result.exit_code == 1 and read_file("skipped") == lines([no_user_record])
-    } else {
-      expect result.exit_code == 2 and result.stdout == "" and result.stderr.contains("\"{name}\"")
-      expect read_file_bytes("skipped") == copy contents and read_file("late") == late_record()
-    }
-  }
-}
 
 test "the skipped lines never replace the log" with scenarios {
   with_tool(() => {
@@ -228,13 +240,13 @@ test "the skipped lines don't replace a file that may be piped in" with scenario
     ] {
       write_file("skipped", contents)
       expect run_command(keeping, input: contents)
-        == may_be_piped_log(`"skipped" isn't a file of skipped lines`)
+        == refusal(may_be_piped_log, `"skipped" isn't a file of skipped lines`)
       expect read_file("skipped") == contents and read_file("late") == late_record()
     }
 
     file_details.chmod("skipped", 0o200)
     expect run_command(keeping, input: login)
-      == may_be_piped_log(`can't read "skipped": access is denied`)
+      == refusal(may_be_piped_log, `can't read "skipped": access is denied`)
   })
 }
 
@@ -252,9 +264,8 @@ test "a command on a file can be repeated, whatever it skipped" (line: List<u8>)
 test "even if the log is a file, the skipped lines don't replace notes" with scenarios {
   with_tool(() => {
     write_file("skipped", "some notes\n")
-    message = `--skipped: "skipped" isn't a file of skipped lines, so remove it or choose another`
     expect run_command("{keeping} log")
-      == CommandResult { exit_code: 2, stderr: "sessionize: {message}\n" }
+      == refusal("--skipped", `"skipped" isn't a file of skipped lines`)
     expect read_file("skipped") == "some notes\n"
   })
 }
@@ -264,9 +275,8 @@ test "a --skipped file that can't be read isn't replaced" with scenarios {
     contents = each("", lines([no_user_record]))
     write_file("skipped", contents)
     file_details.chmod("skipped", 0o200)
-    message = `--skipped: can't read "skipped": access is denied, so remove it or choose another`
     expect run_command("{keeping} log")
-      == CommandResult { exit_code: 2, stderr: "sessionize: {message}\n" }
+      == refusal("--skipped", `can't read "skipped": access is denied`)
     expect read_file("skipped") == contents and read_file("late") is none
   })
 }
@@ -322,13 +332,16 @@ test "--skipped replaces only an empty file, or an earlier one if there's no pip
     ]
 
     rest = each("", "\n", "\n{login}\n", "\n{no_user_record}\n")
-    for (first, is_earlier) in first_lines { expect_kept_unless(is_earlier, first + rest, name) }
-    expect_kept_unless(false, rest, name)
+    for (first, is_earlier) in first_lines {
+      skipped().expect_replaced_if(is_earlier, first + rest, name)
+    }
+
+    skipped().expect_replaced_if(false, rest, name)
   })
 }
 
 test "--skipped leaves a file of any other bytes as it was" (contents: List<u8>) with scenarios {
-  with_tool(() => expect_kept_unless(contents.starts_with("sessionize: "), contents))
+  with_tool(() => skipped().expect_replaced_if(contents.starts_with("sessionize: "), contents))
 }
 
 // ## A run that can't start

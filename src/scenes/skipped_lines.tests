@@ -6,7 +6,7 @@ import server/scenarios {
 import ../main { with_tool }
 import ./helpers {
   Sample, ann_session, delayed, keeping, left_logged_in, left_open, lines, login, login_to_logout,
-  logout, may_be_piped_log, no_user_record, record_of, regroup_skipped, regrouped, usual,
+  logout, may_be_piped_log, no_user_record, record_of, refusal, regroup_skipped, regrouped, usual,
 }
 
 test "a line that isn't an event is reported, and the rest are placed" with scenarios {
@@ -72,7 +72,7 @@ test "skipped lines are kept until the next run that starts" with scenarios {
 
     bob = `{"time":30,"user":"bob","event":"login"}`
     expect run_command(keeping, input: lines([bob]))
-      == may_be_piped_log(`"skipped" has an earlier run's skipped lines`)
+      == refusal(may_be_piped_log, `"skipped" has an earlier run's skipped lines`)
     expect regroup_skipped() == CommandResult { stdout: kept.map(regrouped).join("") }
 
     write_file("log", lines([bob]))
