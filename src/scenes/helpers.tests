@@ -74,6 +74,14 @@ pub fn object_of(names: [Text]) -> Text {
   "\{" + names.map(name => "\"{name}\":null").join(",") + "}"
 }
 
+// Every way to choose some of the names, from none to all.
+pub fn choices_of(names: [Text]) -> List<List<Text>> {
+  var choices: List<List<Text>> = [[]]
+  for name in names { choices.append(choices.map(chosen => chosen + [name])) }
+  choices
+}
+
+// A late record's members.
 pub const six_names: List<Text> = ["behind_line", "behind_seconds", "event", "line", "time", "user"]
 
 pub const no_user_record = `{"line":2,"reason":"it has no \"user\"","text":"{\"time\":11}"}`

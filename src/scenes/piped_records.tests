@@ -2,8 +2,8 @@
 import server/scenarios { CommandResult, read_file, run_command, start_command }
 import ../main { with_tool }
 import ./helpers {
-  Sample, keeping, late_record, left_logged_in, lines, login, logout, no_user_record, object_of,
-  record_of, six_names, usual,
+  Sample, choices_of, keeping, late_record, left_logged_in, lines, login, logout, no_user_record,
+  object_of, record_of, six_names, usual,
 }
 
 fn own_record_message(line: Int) -> Text {
@@ -69,19 +69,14 @@ test "a piped object ends the log only if it has just a record's members" with s
   with_tool(() => {
     all_names = six_names + ["reason", "text", "level"]
     var others = ""
-    for chosen in 0..1 << all_names.size {
-      var names = List<Text>()
-      for bit, name in all_names {
-        if ((chosen >> bit) & 1) == 1 { names.push(name) }
-      }
-
+    for names in choices_of(all_names) {
       if names == six_names or names == ["line", "reason", "text"] {
         expect run_command(usual, input: object_of(names))
           == CommandResult { exit_code: 2, stderr: own_record_message(1) }
-        names.push("line")
+        others.add(lines([object_of(names + ["line"])]))
+      } else {
+        others.add(lines([object_of(names)]))
       }
-
-      others.add("{object_of(names)}\n")
     }
 
     result = run_command(usual, input: others)

@@ -4,9 +4,9 @@ import io
 import server/scenarios { CommandResult, read_file, read_file_bytes, run_command, write_file }
 import ../main { with_tool }
 import ./helpers {
-  ann_session, bob_session, keeping, late_record, left_logged_in, lines, login, login_to_logout,
-  logout, may_be_piped_log, no_user_record, object_of, record_of, refusal, regroup_skipped,
-  regrouped, sample_log, six_names, usual,
+  ann_session, bob_session, choices_of, keeping, late_record, left_logged_in, lines, login,
+  login_to_logout, logout, may_be_piped_log, no_user_record, object_of, record_of, refusal,
+  regroup_skipped, regrouped, sample_log, six_names, usual,
 }
 
 // One of the two files, with a log that gives it one record, and what else comes of that log.
@@ -111,12 +111,7 @@ test "the late report doesn't replace another day's log" with scenarios {
 
 test "an object starts a report if it has a late record's members, and no more" with scenarios {
   with_tool(() => {
-    for chosen in 0..64 {
-      var names = List<Text>()
-      for bit, name in six_names {
-        if ((chosen >> bit) & 1) == 1 { names.push(name) }
-      }
-
+    for names in choices_of(six_names) {
       late().expect_replaced_if(names == six_names, object_of(names))
       late().expect_replaced_if(false, object_of(names + ["level"]))
       if names.first() is some(repeated) {

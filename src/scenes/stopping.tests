@@ -39,34 +39,22 @@ test "on a live stream, sessions wait for the quorum, and a signal writes the re
   })
 }
 
-test "wherever a signal cuts the log, each whole event before it is written" with scenarios {
-  with_tool(() => {
-    log = lines([login, "oops", too_late, logout, too_late])
-    for size in 0..=log.size {
-      received = log[..size]
-      whole = if received.ends_with("}") {
-        received
-      } else {
-        log[..(received.find_last('\n') else 0)]
-      }
-
-      expected = run_command(usual, input: whole)
-      expected_late = read_file("late")
-
-      process = start_command(usual)
-      process.type_text(received)
-      scenarios.wait(100ms)
-      process.signal(:term)
-      expect process.wait_for_exit(1s) == 143
-      expect (received, process.stdout(), process.stderr(), read_file("late"))
-        == (received, expected.stdout, expected.stderr, expected_late)
-    }
+// What the last run left in its two files, which are removed so that the next starts afresh.
+fn take_files() -> List<Text?> {
+  ["late", "skipped"].map(name => {
+    contents = read_file(name)
+    scenarios.remove_file(name)
+    contents
   })
 }
 
-test "wherever a signal cuts the log, each whole line that's skipped is kept" with scenarios {
+test "wherever a signal cuts the log, each whole line before it is written or kept" with scenarios {
   with_tool(() => {
-    log = "\{\"time\":11}\r\noops\n\{\"time\":12}\n"
+    (options, log) = each(
+      (usual, lines([login, "oops", too_late, logout, too_late])),
+      (keeping, lines(["\{\"time\":11}\r", "oops", `{"time":12}`])),
+    )
+
     mark = each("", "\u{feff}")
     for size in 0..=log.size {
       received = log[..size]
@@ -76,16 +64,16 @@ test "wherever a signal cuts the log, each whole line that's skipped is kept" wi
         (received.find_last('\n') else -1) + 1
       }
 
-      for name in ["expected", "skipped"] { scenarios.remove_file(name) }
-      expected = run_command("{usual} --skipped expected", input: mark + log[..whole_size])
+      expected = run_command(options, input: mark + log[..whole_size])
+      expected_files = take_files()
 
-      process = start_command(keeping)
+      process = start_command(options)
       process.type_text(mark + received)
       scenarios.wait(100ms)
       process.signal(:term)
       expect process.wait_for_exit(1s) == 143
-      expect (size, process.stderr(), read_file("skipped"))
-        == (size, expected.stderr, read_file("expected"))
+      expect (received, process.stdout(), process.stderr(), take_files())
+        == (received, expected.stdout, expected.stderr, expected_files)
     }
   })
 }
