@@ -30,7 +30,7 @@ test "a clock that goes back keeps its newest time" {
     == [none, (10, 2), (10, 2), (10, 2), (30, 1)]
 }
 
-// Ranks every clock from the whole log, as the ticket words it.
+// Ranks every clock by its newest time in the whole log, and forgets none.
 fn model_log_time(log: [Event], quorum: Int) -> Stamp? {
   ranking = log.sorted_by(event => (-event.time.micros(), event.line))
   var clocks = Set<Text>()

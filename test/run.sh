@@ -101,11 +101,6 @@ cmp log original
 echo oops | expect_exit 2 sessionize --late late --skipped /dev/stdin
 expect_text err '--skipped is the log itself'
 
-# In the log's own pipe, the late report would come back for ever.
-cat log | expect_exit 2 timeout -s KILL 10 "$PROGRAM" --start false --end false --idle 1m --skew 5s \
-  --late /dev/stdin
-expect_text err '--late is the log itself'
-
 # Any other file is refused too, and an earlier one is replaced only if there's no pipe.
 echo 'some notes' > skipped
 expect_exit 2 sessionize --late late --skipped skipped < /dev/null

@@ -1,11 +1,9 @@
 // Which ids are one user, and which are no user.
 import json
-import server/scenarios { CommandResult, read_file, run_command, write_file }
+import server/scenarios { CommandResult, read_file, run_command }
 import ../condition
 import ../main { with_tool }
-import ./helpers {
-  late_record, left_open, lines, login, login_to_logout, logout, record_of, sessions_of, usual,
-}
+import ./helpers { left_open, lines, login, login_to_logout, logout, record_of, sessions_of, usual }
 
 // ## Texts
 
@@ -76,7 +74,6 @@ test "in a condition, each id is equal to itself and to no other" {
 
 test "a whole number is one user, however it's written" with scenarios {
   with_tool(() => {
-    write_file("late", "sessionize: line 1 was skipped: it has no \"user\"\n")
     log = [
       `{"time":10,"user":42,"event":"login"}`,
       `{"time":11,"user":42.0}`,
@@ -96,7 +93,6 @@ test "a whole number is one user, however it's written" with scenarios {
 
 test "a numeric id isn't rounded, and its plain digits order the sessions" with scenarios {
   with_tool(() => {
-    write_file("late", "")
     log = [
       `{"time":10,"user":9007199254740993.0}`,
       `{"time":10,"user":9007199254740992}`,
@@ -119,7 +115,6 @@ test "a numeric id isn't rounded, and its plain digits order the sessions" with 
 
 test "a late record has the plain digits, and the event as it was written" with scenarios {
   with_tool(() => {
-    write_file("late", late_record())
     log = lines([`{"time":200,"user":"cy"}`, `{"time":30,"user":7.0}`])
     expect run_command(usual, input: log).exit_code == 0
     record = `{"line":2,"user":"7","time":"1970-01-01T00:00:30.000Z","behind_seconds":170,`
