@@ -1,7 +1,8 @@
 // These tests run the real main on a simulated machine. So do those in scenes/, by topic.
 import server/scenarios { CommandResult, becomes_true, read_file, run_command, start_command }
 import ./scenes/helpers {
-  ann_session, bob_session, delayed, late_record, lines, login, logout, sample_log, too_late, usual,
+  ann_session, bob_session, delayed, late_record, left_logged_in, lines, login, logout, record_of,
+  sample_log, too_late, usual,
 }
 
 pub fn with_tool(scene: fn()) {
@@ -27,6 +28,36 @@ test "the fields and the unit can be chosen" with scenarios {
     )
     expect result.exit_code == 0
     expect result.stdout.starts_with(`{"user":"7","start":"1970-01-01T00:00:01.500Z",`)
+  })
+}
+
+test "a repeated option keeps its last value, and a shift may match no clock" with scenarios {
+  with_tool(() => {
+    first = `{"time":10,"user":"bob","user":"ann","event":"open","host":"web8"}`
+    second = `{"time":20,"user":"ann","event":"login","host":"web8"}`
+    options = usual + ` --start 'event = "open"' --shift web8=-5s`
+    expect run_command(options, input: "\u{feff}{first}\n \n{second}")
+      == CommandResult { stdout: record_of("ann", 10, 20, left_logged_in, [first, second]) }
+  })
+}
+
+test "each user's events are held to the gap and the delay, to the microsecond" with scenarios {
+  with_tool(() => {
+    log = [
+      `{"time":100,"user":"ann"}`,
+      `{"time":160,"user":"ann"}`,
+      `{"time":155,"user":"bob"}`,
+      `{"time":154.999999,"user":"bob"}`,
+      `{"time":220.000001,"user":"ann"}`,
+    ]
+    expect run_command(usual, input: lines(log)) == CommandResult {
+      stdout: record_of("bob", 155, 155, ("activity", "idle_timeout"), [log[2]])
+        + record_of("ann", 100, 160, ("activity", "idle_timeout"), [log[0], log[1]])
+        + `{"user":"ann","start":"1970-01-01T00:03:40.000001Z","end":"1970-01-01T00:03:40.000001Z",`
+        + `"duration_seconds":0,"start_reason":"activity","end_reason":"end_of_input",`
+        + "\"event_count\":1,\"events\":[{log[4]}]}\n",
+      stderr: "sessionize: 1 late event; at worst, line 4 was 5.000001s behind line 2\n",
+    }
   })
 }
 
@@ -70,6 +101,23 @@ test "a late event is measured from the first line that had the newest time" wit
     result = run_command(usual, input: lines([login, logout, tied, delayed, too_late, too_late]))
     expect read_file("late") == late_record() + late_record().replace(`"line":5`, `"line":6`)
     expect result.stderr == "sessionize: 2 late events; at worst, line 5 was 5.5s behind line 2\n"
+  })
+}
+
+test "a time is read to the microsecond, from a number or a text" with scenarios {
+  with_tool(() => {
+    log = [
+      `{"at":1799312400000001999,"actor":{"id":"ann"},"event":"login"}`,
+      `{"at":1799312400000001000,"actor.id":"ann"}`,
+      `{"at":"2027-01-07T10:00:01.5+01:00","actor":{"id":"ann"},"event":"logout"}`,
+    ]
+    options = "{usual} --user-field actor.id --time-field at --epoch-unit nanoseconds"
+    expect run_command(options, input: lines(log)) == CommandResult {
+      stdout: `{"user":"ann","start":"2027-01-07T09:00:00.000001Z",`
+        + `"end":"2027-01-07T09:00:01.500Z","duration_seconds":1.499999,`
+        + `"start_reason":"start_condition","end_reason":"end_condition",`
+        + "\"event_count\":3,\"events\":[{log.join(",")}]}\n",
+    }
   })
 }
 

@@ -43,8 +43,9 @@ exit_code, message = stop_partway(lambda process: os.truncate("log", 0))
 assert exit_code == 2 and "the log was cut short" in message, (exit_code, message)
 
 
-def stop_after_the_log(signals):
-    """No session ends until the log has, so the signals come while the open ones are written."""
+def stop_after_the_log(signals, pause=0.1):
+    """No session ends until the log has, so the signals come while the open ones are written.
+    Returns the exit code, and whether they all were."""
     with open("log", "w") as log:
         for n in range(EVENT_COUNT):
             log.write(json.dumps({"time": 0, "user": n}) + "\n")
@@ -54,17 +55,20 @@ def stop_after_the_log(signals):
     first = process.stdout.readline()
     for kind in signals:
         process.send_signal(kind)
-        time.sleep(0.1)
+        time.sleep(pause)
 
     users = sorted(int(json.loads(line)["user"]) for line in [first, *process.stdout])
-    assert users == list(range(EVENT_COUNT)), f"{len(users)} sessions were written"
-    return process.wait()
+    return process.wait(), users == list(range(EVENT_COUNT))
 
 
 for kind in (signal.SIGINT, signal.SIGTERM, signal.SIGHUP):
-    assert stop_after_the_log([kind]) == -kind
+    assert stop_after_the_log([kind]) == (-kind, True)
 
-assert stop_after_the_log([signal.SIGTERM, signal.SIGHUP, signal.SIGTERM]) == -signal.SIGTERM
+    # After any of them, Ctrl-C doesn't wait for the reader.
+    assert stop_after_the_log([kind, signal.SIGINT], pause=1) == (-signal.SIGINT, False)
+
+outcome = stop_after_the_log([signal.SIGTERM, signal.SIGHUP, signal.SIGTERM])
+assert outcome == (-signal.SIGTERM, True), outcome
 
 
 def stop_piped(data):

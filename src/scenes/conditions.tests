@@ -1,7 +1,7 @@
 // How --start and --end find an event's fields.
-import server/scenarios
+import server/scenarios { CommandResult, run_command }
 import ../main { with_tool }
-import ./helpers { sessions_of }
+import ./helpers { left_open, lines, login_to_logout, record_of, sessions_of, timed_out, usual }
 
 test "a direct visit doesn't come from our own site" with scenarios {
   with_tool(() => {
@@ -119,5 +119,47 @@ test "a condition finds a member whose name has a dot in it" with scenarios {
         "start_condition [10, 20, 30] end_condition",
         "start_condition [40, 50, 60] end_condition",
       ]
+  })
+}
+
+test "like and contains ignore case, and are false of a number" with scenarios {
+  with_tool(() => {
+    log = [
+      `{"time":10,"user":"ann","path":"/APP/1/home"}`,
+      `{"time":20,"user":"ann","path":"/app/12/home"}`,
+      `{"time":30,"user":"ann","path":"/app/2/","note":"Fatal error"}`,
+      `{"time":30,"user":"ann","note":7}`,
+    ]
+    options = usual + ` --start 'path like "/app/_/%"' --end 'note contains "FATAL"'`
+    expect run_command(options, input: lines(log)) == CommandResult {
+      stdout: record_of("ann", 10, 20, ("start_condition", "restart"), [log[0], log[1]])
+        + record_of("ann", 30, 30, login_to_logout, [log[2]])
+        + record_of("ann", 30, 30, left_open, [log[3]]),
+    }
+  })
+}
+
+test "only a condition goes through a list, and a number isn't a date" with scenarios {
+  with_tool(() => {
+    log = [
+      `{"time":10,"who":{"id":"ann"},"items":[{"id":1},{"id":2}]}`,
+      `{"time":20,"who":[{"id":"ann"}]}`,
+      `{"time":1799312400,"who":{"id":"ann"},"tags":["vip"]}`,
+    ]
+    conditions = `--start 'items.id = 2' --end 'time > 2027-01-07 or tags = "vip"'`
+    result = run_command("{usual} {conditions} --user-field who.id", input: lines(log))
+    expect result == CommandResult {
+      exit_code: 1,
+      stdout: record_of("ann", 10, 10, timed_out, [log[0]])
+        + record_of("ann", 1799312400, 1799312400, left_open, [log[2]]),
+      stderr: lines([`sessionize: line 2 was skipped: it has no "who.id"`]),
+    }
+  })
+}
+
+test "curly quotes are part of a field's name" with scenarios {
+  with_tool(() => {
+    expect sessions_of("event = “login”", "false", [`"event":"login"`, `"event":1,"“login”":1`])
+      == ["activity [10] restart", "start_condition [20] end_of_input"]
   })
 }

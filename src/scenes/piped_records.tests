@@ -28,6 +28,18 @@ test "a late record that's piped back in ends the log" with scenarios {
   })
 }
 
+test "a skipped line's record ends the log too, with 2 in place of 1" with scenarios {
+  with_tool(() => {
+    record = `{"line":2,"reason":"it isn't a JSON object","text":"[]"}`
+    log = [login, "oops", record, `{"time":20,"user":"ann","event":"logout"}`]
+    expect run_command(usual, input: lines(log)) == CommandResult {
+      exit_code: 2,
+      stdout: record_of("ann", 10, 10, left_logged_in, [login]),
+      stderr: "sessionize: line 2 was skipped: it isn't JSON in UTF-8\n" + own_record_message(3),
+    }
+  })
+}
+
 // The records that a run leaves in its two files, with at least one in each.
 fn records_from(samples: [Sample]) -> List<Text> {
   log = (samples + [:event, :earlier, :prose]).map(sample => "{sample.text}\n").join("")

@@ -4,8 +4,8 @@ import io
 import server/scenarios { CommandResult, read_file, read_file_bytes, run_command, write_file }
 import ../main { with_tool }
 import ./helpers {
-  ann_session, bob_session, choices_of, keeping, late_record, left_logged_in, lines, login,
-  login_to_logout, logout, may_be_piped_log, no_user_record, object_of, record_of, refusal,
+  ann_session, bob_session, choices_of, keeping, late_record, left_logged_in, left_open, lines,
+  login, login_to_logout, logout, may_be_piped_log, no_user_record, object_of, record_of, refusal,
   regroup_skipped, regrouped, sample_log, six_names, usual,
 }
 
@@ -337,6 +337,24 @@ test "--skipped replaces only an empty file, or an earlier one if there's no pip
 
 test "--skipped leaves a file of any other bytes as it was" (contents: List<u8>) with scenarios {
   with_tool(() => skipped().expect_replaced_if(contents.starts_with("sessionize: "), contents))
+}
+
+test "sessions that were saved after a message pass for an earlier file" with scenarios {
+  with_tool(() => {
+    event = `{"time":10,"user":"ann"}`
+    write_file("log", lines([event, "[]"]))
+    message = `sessionize: line 1 was skipped: it has no "user"`
+    saved = record_of("bob", 1, 1, left_open, [`{"time":1,"user":"bob"}`])
+    write_file("skipped", lines([message]) + saved)
+    expect run_command("{keeping} log") == CommandResult {
+      exit_code: 1,
+      stdout: record_of("ann", 10, 10, left_open, [event]),
+      stderr: "sessionize: line 2 was skipped: it isn't a JSON object\n",
+    }
+
+    kept = `{"line":2,"reason":"it isn't a JSON object","text":"[]"}`
+    expect regroup_skipped() == CommandResult { stdout: regrouped(kept) }
+  })
 }
 
 // ## A run that can't start
