@@ -4,7 +4,7 @@ import json { Node }
 import time
 import ./condition { Condition }
 import ./event { Event }
-import ./records
+import ./own_records
 import ./user { User }
 
 // What a time that's written as a number counts, from the start of 1970. One of the unit is 10 to
@@ -63,7 +63,7 @@ const json_options = json.Options { allow_duplicates: true, max_depth: 201, keep
 // Whether this line is one of the tool's own records, and has come through a pipe.
 pub spec fn LogFormat.must_stop_at(self, bytes: [u8]) -> Bool {
   document = json.parse_with(bytes, json_options) catch _ { return false }
-  @is_piped and records.is_own_record(document.root())
+  @is_piped and own_records.is_own_record(document.root())
 }
 
 pub fn LogFormat.read(self, line: Int, bytes: [u8]) -> Event {
@@ -73,7 +73,7 @@ pub fn LogFormat.read(self, line: Int, bytes: [u8]) -> Event {
   document = json.parse_with(bytes, json_options) catch _ { fail NotEvent.not_json }
   root = document.root()
   if root.value() is not :object(_) { fail NotEvent.not_object }
-  if @is_piped and records.is_own_record(root) { fail OwnRecord {} }
+  if @is_piped and own_records.is_own_record(root) { fail OwnRecord {} }
   var event = Event {
     line,
     user: read_user(find(root, @user_field)),

@@ -8,7 +8,9 @@ import system
 import tasks
 import ./condition { Condition }
 import ./log_format { EpochUnit, LogFormat, NotEvent, OwnRecord }
-import ./records { Report }
+import ./messages { Failure, warn }
+import ./own_records { RecordKind }
+import ./records
 import ./reorder { Late }
 import ./session { Ended }
 import ./sessionizer { Sessionizer }
@@ -46,14 +48,6 @@ Options is cli.Cli {
   shifts as "--shift CLOCK=TIME"
 }
 
-// The ways that a run can fail, each with its message for the user, if it has one.
-type Failure =
-  | bad_option(Text)
-  | read_failed(Text)
-  | write_failed(Text)
-  | output_closed
-  | stderr_is_log  // A message would spoil the log.
-
 // A run through one log.
 type Run {
   format: LogFormat,
@@ -72,8 +66,6 @@ type Run {
 // No record is written at a time when a signal would just kill the tool.
 claim before io.write_stdout(_) inside sockets.until_signal { true }
 claim before io.File.add(_, _) inside sockets.until_signal { true }
-
-fn warn(message: Str) { io.print_error("sessionize: {message}") }
 
 fn print_sessions(sessions: [Ended]) {
   // Each session's record is written once, in order, and no failure is hidden.
@@ -447,11 +439,12 @@ spec fn was_seen_to_be_empty(path: Path) -> Bool {
   }
 }
 
-// Whether what has been read of a file shows that it's empty or an earlier report.
-spec fn was_seen_to_be_replaceable(path: Path, report: Report) -> Bool {
+// Whether what has been read of a file shows that it's empty or an earlier file of that kind.
+spec fn was_seen_to_be_replaceable(path: Path, kind: RecordKind) -> Bool {
   every contents: List<u8> {
     if io.holds(path.display(), contents) {
-      contents.is_empty() or records.starts_report(report, contents[..contents.find_or_end('\n')])
+      contents.is_empty()
+        or own_records.starts_earlier_file(kind, contents[..contents.find_or_end('\n')])
     }
   }
 }
@@ -464,16 +457,16 @@ fn is_empty_file(path: Path) -> Bool {
   file.fill(1) == 0
 }
 
-// Whether a regular file is empty or an earlier report.
-fn is_replaceable(path: Path, report: Report) -> Bool {
-  claim if succeeds and result { was_seen_to_be_replaceable(path, report) }
+// Whether a regular file is empty or an earlier file of that kind.
+fn is_replaceable(path: Path, kind: RecordKind) -> Bool {
+  claim if succeeds and result { was_seen_to_be_replaceable(path, kind) }
   claim never uses files except [files.read]
 
   var file = io.reader(path), searched = 0
   if file.fill(4096) == 0 { return true }
 
   // Some other kind of file may be one huge line, which needn't be read.
-  if not records.may_start_report(report, file.buffered()) { return false }
+  if not own_records.may_start_earlier_file(kind, file.buffered()) { return false }
   while not file.buffered()[searched..].has('\n') {
     invariant file.name == path.display() and file.end == system.no_limit and file.position() == 0
     invariant every contents: List<u8> {
@@ -485,7 +478,7 @@ fn is_replaceable(path: Path, report: Report) -> Bool {
     if file.fill(searched + 1) == searched { break }
   }
 
-  records.starts_report(report, file.buffered().cut('\n').0)
+  own_records.starts_earlier_file(kind, file.buffered().cut('\n').0)
 }
 
 // Fails if the --skipped file couldn't be created, but doesn't empty it. A pipe or a device isn't
@@ -661,18 +654,7 @@ fn sessionize(options: Options) -> u8 {
   if skipped_count > 0 { 1 } else { 0 }
 }
 
-fn report_error(exit_code: u8, message: Str) -> u8 {
-  io.report(exit_code, "sessionize: {system.unquoted_line(message)}")
-}
-
 fn main() -> u8 {
   options = cli.read<Options>("sessionize") catch e { return cli.report(e) }
-  sessionize(options) catch failure {
-    match failure {
-      :bad_option(message) | :read_failed(message) => report_error(2, message)
-      :write_failed(message) => report_error(3, message)
-      :stderr_is_log => 2
-      :output_closed => 141  // As if by SIGPIPE, which is how `| head` ends other tools.
-    }
-  }
+  sessionize(options) catch failure { messages.report_failure(failure) }
 }
