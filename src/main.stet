@@ -1,17 +1,14 @@
 // The command: reads the log a line at a time, and writes each record as soon as it's known.
 import cli
-import file_changes
 import io
-import json
 import sockets
-import system
 import tasks
 import ./condition { Condition }
 import ./log_format { EpochUnit, LogFormat, NotEvent, OwnRecord }
 import ./messages { Failure, warn }
-import ./own_records { RecordKind }
 import ./records
 import ./reorder { Late }
+import ./run_files { Log, Output, Paths, RunFiles }
 import ./session { Ended }
 import ./sessionizer { Sessionizer }
 import ./shift
@@ -48,12 +45,16 @@ Options is cli.Cli {
   shifts as "--shift CLOCK=TIME"
 }
 
+fn Options.paths(self) -> Paths {
+  Paths { log: @log?.path(), late: @late.path(), skipped: @skipped?.path() }
+}
+
 // A run through one log.
 type Run {
   format: LogFormat,
   sessionizer: Sessionizer,
-  late_report: read io.File,
-  skipped_file: read io.File?,
+  late_report: read Output,
+  skipped_file: read Output?,
   line_count: Int = 0,
   skipped_count: Int = 0,
   late_count: Int = 0,
@@ -83,24 +84,18 @@ fn print_sessions(sessions: [Ended]) {
   }
 }
 
-fn late_report_failure(e: io.Error) -> Failure { :write_failed("can't write the late report: {e}") }
-
 fn Run.add_late(edit self, take late: Late) {
   claim if succeeds {
     any io.File.add(_, text) returned _ { text == records.late_line(old late) }
   }
 
   claim io.File.add.calls.size <= 1
-  claim before io.File.add(file, _) { identical(file, old @late_report) }
+  claim before io.File.add(file, _) { identical(file, old @late_report.file) }
 
-  @late_report.add(records.late_line(late)) catch e { fail late_report_failure(e) }
+  @late_report.add(records.late_line(late))
   @late_count += 1
   if @furthest_behind is some(worst) and worst.behind() >= late.behind() { return }
   @furthest_behind = late
-}
-
-fn skipped_file_failure(e: io.Error) -> Failure {
-  :write_failed("can't write the skipped lines: {e}")
 }
 
 fn Run.skip(edit self, line: [u8], reason: Str) {
@@ -109,14 +104,14 @@ fn Run.skip(edit self, line: [u8], reason: Str) {
   claim if succeeds { io.File.add never failed }
   claim before io.File.add(file, text) {
     old @skipped_file is some(kept)
-      and identical(file, kept)
+      and identical(file, kept.file)
       and text == records.skipped_line(old @line_count, reason, line)
   }
 
   @skipped_count += 1
   warn("line {@line_count} was skipped: {reason}")
   file = @skipped_file else return
-  file.add(records.skipped_line(@line_count, reason, line)) catch e { fail skipped_file_failure(e) }
+  file.add(records.skipped_line(@line_count, reason, line))
 }
 
 fn Run.add_line(edit self, line: [u8]) {
@@ -181,7 +176,7 @@ fn is_stopping() -> Bool { tasks.is_canceled() }
 
 // Reads until the log ends, or a signal or one of the tool's own records comes. Returns the error
 // that stopped it, if any.
-fn Run.add_lines(edit self, edit log: io.Reader) -> io.Error? {
+fn Run.add_lines(edit self, edit log: Log) -> io.Error? {
   proved require not @is_at_own_record
 
   claim if succeeds { Run.add_line never failed }
@@ -201,7 +196,9 @@ fn Run.add_lines(edit self, edit log: io.Reader) -> io.Error? {
   claim if succeeds and result is some(e) { io.Reader.read_line failed e }
 
   // A line that has been taken from a pipe can't be read again, so none is left behind.
-  claim if succeeds and result is none and not @is_at_own_record { not log.buffered().has('\n') }
+  claim if succeeds and result is none and not @is_at_own_record {
+    not log.reader.buffered().has('\n')
+  }
 
   // Each line is added once, before the next is read.
   claim after io.Reader.read_line(_) returned some(_) { Run.add_line called }
@@ -212,7 +209,7 @@ fn Run.add_lines(edit self, edit log: io.Reader) -> io.Error? {
       and read == line
   }
 
-  while log.buffered().has('\n') or not is_stopping() {
+  while log.reader.buffered().has('\n') or not is_stopping() {
     invariant identical(@format, old @format) and identical(@skipped_file, old @skipped_file)
     invariant not @is_at_own_record
 
@@ -258,9 +255,9 @@ fn Run.finish(take self) {
 fn group_log(
   options: Options,
   format: LogFormat,
-  edit log: io.Reader,
-  late_report: io.File,
-  skipped_file: io.File?,
+  edit log: Log,
+  late_report: Output,
+  skipped_file: Output?,
 ) -> Int {
   // However the reading stopped, the open sessions are written, unless a write has already failed.
   claim after Run.add_lines(_, _) returned _ { Run.finish called or Run.add_line failed _ }
@@ -295,7 +292,7 @@ fn group_log(
   read_error = run.add_lines(edit log)
 
   // Reading may have stopped in the middle of a line, or just short of its newline.
-  rest = log.buffered()
+  rest = log.reader.buffered()
   if not run.is_at_own_record and log_format.is_whole_object(rest) {
     // As in `read_line`, a byte-order mark isn't part of the first line.
     line = if run.line_count == 0 { rest.strip_prefix("\u{feff}") else rest } else { rest }
@@ -333,218 +330,6 @@ fn parse_shifts(texts: [cli.AnyText]) -> Map<Text, Duration> {
   shifts
 }
 
-// Only regular files count, since two streams may well share a terminal or /dev/null.
-fn is_one_file(first: io.Stat?, second: io.Stat?) -> Bool {
-  first is some(a) and second is some(b) and a.kind is :file and a.is_same_file(b)
-}
-
-// An output would spoil the log's file. In the log's pipe it would be read back, and would keep the
-// log from ending.
-fn is_log(output: io.Stat?, log: io.Stat?) -> Bool {
-  output is some(a) and log is some(b) and a.kind is :file | :pipe and a.is_same_file(b)
-}
-
-// Whether the log comes from another program. A socket is as good as a pipe for that.
-fn is_piped(log: io.Stat?) -> Bool { not (log?.kind == :file or log?.kind == :char_device) }
-
-// Opens the log, unless two of the run's streams are one file, where one would spoil the other.
-// Also returns whether it's piped in.
-fn open_log(path: Path?, late_path: Path) -> (io.Reader, Bool) {
-  log_path: Path = path else "/dev/stdin"
-  log = io.stat(log_path)
-  if log?.kind == :folder { fail io.error(log_path, :is_folder) }
-  if is_log(io.stat("/dev/stderr"), log) { fail Failure.stderr_is_log }
-  late = io.stat(late_path)
-  sessions = io.stat("/dev/stdout")
-  if is_log(late, log) { fail Failure.bad_option("--late is the log itself") }
-  if is_log(sessions, log) { fail Failure.bad_option("standard output is the log itself") }
-  if is_one_file(late, sessions) {
-    fail Failure.bad_option("--late is where the sessions are going")
-  }
-
-  (io.reader_or_stdin(path), is_piped(log))
-}
-
-fn check_not_late_path(skipped: Path, late: Path) {
-  is_late = match io.stat(skipped) {
-    some(existing) => is_one_file(existing, io.stat(late))
-    none => io.is_within(skipped, late) and io.is_within(late, skipped)  // Both would create it.
-  }
-
-  if is_late {
-    fail Failure.bad_option("--skipped and --late are the same file")
-  }
-}
-
-fn path_refused(heading: Str, problem: Str) -> Failure {
-  :bad_option("{heading}: {problem}, so remove it or choose another")
-}
-
-// Refuses a --skipped file that holds something to keep, or is another of the run's streams.
-fn check_skipped_path(path: Path, log_path: Path?, late_path: Path) {
-  // A regular file has to be standard error's, or empty, or an earlier file of skipped lines when
-  // the log is a file or a device.
-  claim if succeeds {
-    (any io.stat(seen) returned stat { seen.bytes == path.bytes and stat?.kind != :file })
-      or was_seen_to_be_stderr(path)
-      or was_seen_to_be_empty(path)
-      or (was_seen_to_be_replaceable(path, :skipped) and was_seen_not_to_be_piped(log_path))
-  }
-
-  claim never uses files except [files.read]
-
-  check_not_late_path(path, late_path)
-  skipped = io.stat(path) else return
-  log = io.stat(log_path else "/dev/stdin")
-  if is_log(skipped, log) { fail Failure.bad_option("--skipped is the log itself") }
-  if is_one_file(skipped, io.stat("/dev/stdout")) {
-    fail Failure.bad_option("--skipped is where the sessions are going")
-  }
-
-  if skipped.kind is not :file or is_one_file(skipped, io.stat("/dev/stderr")) { return }
-  heading = if is_piped(log) { "--skipped may be the log that's piped in" } else { "--skipped" }
-  name = json.quote(path.display())
-  {
-    if not is_replaceable(path, :skipped) {
-      fail path_refused(heading, "{name} isn't a file of skipped lines")
-    }
-
-    // There's no telling which file is behind a pipe, and it may be this one, being repaired.
-    if is_piped(log) and not is_empty_file(path) {
-      fail path_refused(heading, "{name} has an earlier run's skipped lines")
-    }
-  } catch io.Error(e) {
-    fail path_refused(heading, "can't read {e}")
-  }
-}
-
-spec fn was_seen_to_be_stderr(path: Path) -> Bool {
-  any io.stat(seen) returned some(file) {
-    seen.bytes == path.bytes and any io.stat(other) returned some(stderr) {
-      other.bytes == "/dev/stderr".bytes and file.is_same_file(stderr)
-    }
-  }
-}
-
-spec fn was_seen_not_to_be_piped(log_path: Path?) -> Bool {
-  any io.stat(seen) returned stat {
-    seen.bytes == (if log_path is some(named) { named.bytes } else { "/dev/stdin".bytes })
-      and (stat?.kind == :file or stat?.kind == :char_device)
-  }
-}
-
-spec fn was_seen_to_be_empty(path: Path) -> Bool {
-  every contents: List<u8> {
-    if io.holds(path.display(), contents) { contents.is_empty() }
-  }
-}
-
-// Whether what has been read of a file shows that it's empty or an earlier file of that kind.
-spec fn was_seen_to_be_replaceable(path: Path, kind: RecordKind) -> Bool {
-  every contents: List<u8> {
-    if io.holds(path.display(), contents) {
-      contents.is_empty()
-        or own_records.starts_earlier_file(kind, contents[..contents.find_or_end('\n')])
-    }
-  }
-}
-
-fn is_empty_file(path: Path) -> Bool {
-  claim if succeeds and result { was_seen_to_be_empty(path) }
-  claim never uses files except [files.read]
-
-  var file = io.reader(path)
-  file.fill(1) == 0
-}
-
-// Whether a regular file is empty or an earlier file of that kind.
-fn is_replaceable(path: Path, kind: RecordKind) -> Bool {
-  claim if succeeds and result { was_seen_to_be_replaceable(path, kind) }
-  claim never uses files except [files.read]
-
-  var file = io.reader(path), searched = 0
-  if file.fill(4096) == 0 { return true }
-
-  // Some other kind of file may be one huge line, which needn't be read.
-  if not own_records.may_start_earlier_file(kind, file.buffered()) { return false }
-  while not file.buffered()[searched..].has('\n') {
-    invariant file.name == path.display() and file.end == system.no_limit and file.position() == 0
-    invariant every contents: List<u8> {
-      if io.holds(path.display(), contents) { file.buffered().is_prefix_of(contents) }
-    }
-
-    searched = file.buffered().size
-    if searched > json.max_size { return false }  // It's too long to parse.
-    if file.fill(searched + 1) == searched { break }
-  }
-
-  own_records.starts_earlier_file(kind, file.buffered().cut('\n').0)
-}
-
-// Fails if the --skipped file couldn't be created, but doesn't empty it. A pipe or a device isn't
-// tried, since its reader would see it close.
-fn try_skipped_path(path: Path) {
-  claim never uses files except [files.read, io.open_to_write]
-
-  existing = io.stat(path)
-  if existing is some(stat) and stat.kind is not :file | :folder { return }
-  if is_one_file(existing, io.stat("/dev/stderr")) { return }
-  _ = io.open_to_write(path, durable: false)
-}
-
-// If standard error goes to the report's file, the report is written through it too. Opened twice,
-// the file would have a position for each, and the messages would land on top of the records.
-fn create_late_report(path: Path, skipped_path: Path?) -> io.File {
-  claim before file_changes.create(created) {
-    created.bytes == path.bytes or created.bytes == "/dev/stderr".bytes
-  }
-
-  // No regular file is emptied that has anything in it but an earlier report.
-  claim before file_changes.create(created) {
-    created.bytes == "/dev/stderr".bytes
-      or (any io.stat(seen) returned stat { seen.bytes == path.bytes and stat?.kind != :file })
-      or was_seen_to_be_replaceable(path, :late)
-  }
-
-  claim file_changes.create.calls.size <= 1
-  claim never uses files except [files.read, file_changes.create, try_skipped_path]
-
-  existing = io.stat(path)
-  if is_one_file(existing, io.stat("/dev/stderr")) { return file_changes.create("/dev/stderr") }
-  if existing?.kind == :file {
-    may_replace = is_replaceable(path, :late) catch e {
-      fail path_refused("--late", "can't read {e}")
-    }
-
-    if not may_replace {
-      fail path_refused("--late", "{json.quote(path.display())} isn't an earlier report")
-    }
-
-    // A mistyped --skipped mustn't cost the last run's report.
-    if skipped_path is some(other) {
-      try_skipped_path(other) catch e { fail skipped_file_failure(e) }
-    }
-  }
-
-  file_changes.create(path)
-}
-
-// Like the late report, it's written through standard error if that goes to the same file.
-fn create_skipped_file(path: Path, late_path: Path) -> io.File {
-  claim if succeeds {
-    any file_changes.create(_) returned file { identical(file, result) }
-  }
-
-  claim before file_changes.create(created) {
-    created.bytes == path.bytes or created.bytes == "/dev/stderr".bytes
-  }
-
-  // A link to a missing file shows that it's the late report only now that that exists.
-  check_not_late_path(path, late_path)
-  is_shared = is_one_file(io.stat(path), io.stat("/dev/stderr"))
-  file_changes.create(if is_shared { "/dev/stderr" } else { path })
-}
-
 // Returns 1 if any line was skipped, and otherwise 0.
 fn sessionize(options: Options) -> u8 {
   // The log is grouped once, and the tool doesn't succeed or end by a signal until that's done.
@@ -563,75 +348,36 @@ fn sessionize(options: Options) -> u8 {
 
   // The log is taken to be piped unless it was seen to be a file or a device.
   claim before group_log(_, used, _, _, _) {
-    used.is_piped or was_seen_not_to_be_piped(options.log?.path())
+    used.is_piped or run_files.was_seen_not_to_be_piped(options.log?.path())
   }
 
-  // With --skipped, the run has the file that it names.
-  claim before group_log(_, _, _, _, kept) {
-    match kept {
-      some(file) => any create_skipped_file(path, _) returned created {
-        identical(created, file)
-          and options.skipped is some(named)
-          and named.path().bytes == path.bytes
-      }
+  // The run has the files that the options name, and no other file is changed.
+  claim run_files.open.calls.size <= 1
+  claim before run_files.open(paths) { paths == options.paths() }
+  claim before group_log(_, _, _, late_report, skipped_file) {
+    run_files.was_created(late_report, options.late.path()) and match skipped_file {
+      some(output) => options.skipped is some(named) and run_files.was_created(output, named.path())
       none => options.skipped is none
     }
   }
 
-  // No file is changed but the late report and --skipped, and not until neither is the log.
-  claim before create_late_report(path, _) { open_log(options.log?.path(), path) returned _ }
-  claim before create_late_report(path, skipped) {
-    if skipped is some(other) {
-      check_skipped_path(other, options.log?.path(), path) returned _
-    } else {
-      options.skipped is none
-    }
-  }
+  claim never uses files except [files.read, run_files.open, io.File.add, io.File.close]
 
-  claim before create_skipped_file(path, late) {
-    check_skipped_path(path, options.log?.path(), late) returned _
-  }
+  // These come first, so that a mistyped option doesn't cost the last run's files.
+  shifts = parse_shifts(options.shifts)
+  start = parse_condition("--start", options.start)
+  end = parse_condition("--end", options.end)
 
-  claim never uses files except [
-    files.read,
-    create_late_report,
-    create_skipped_file,
-    io.File.add,
-    io.File.close,
-  ]
-
-  var format = LogFormat {
+  var RunFiles { log, late_report, skipped_file } = run_files.open(options.paths())
+  format = LogFormat {
     user_field: options.user_field,
     time_field: options.time_field,
     clock_field: options.clock_field,
-    shifts: parse_shifts(options.shifts),
+    shifts,
     epoch_unit: options.epoch_unit,
-    start: parse_condition("--start", options.start),
-    end: parse_condition("--end", options.end),
-  }
-
-  // This comes first, so that a mistyped log doesn't cost the last run's report.
-  var (log, is_log_piped) = open_log(options.log?.path(), options.late.path()) catch io.Error(e) {
-    fail Failure.read_failed("{e}")
-  }
-
-  format.is_piped = is_log_piped
-  skipped_path = options.skipped?.path()
-  if skipped_path is some(path) {
-    check_skipped_path(path, options.log?.path(), options.late.path()) catch io.Error(e) {
-      fail skipped_file_failure(e)
-    }
-  }
-
-  late_report = create_late_report(options.late.path(), skipped_path) catch io.Error(e) {
-    fail late_report_failure(e)
-  }
-
-  var skipped_file: io.File? = none
-  if skipped_path is some(path) {
-    skipped_file = create_skipped_file(path, options.late.path()) catch io.Error(e) {
-      fail skipped_file_failure(e)
-    }
+    start,
+    end,
+    is_piped: log.is_piped,
   }
 
   // A failure is carried out as a value, since a signal would otherwise replace its exit code.
@@ -645,11 +391,8 @@ fn sessionize(options: Options) -> u8 {
   })
 
   if failure is some(e) { fail e }
-  late_report.close() catch e { fail late_report_failure(e) }
-  if take skipped_file is some(file) {
-    file.close() catch e { fail skipped_file_failure(e) }
-  }
-
+  late_report.close()
+  if take skipped_file is some(output) { output.close() }
   if signal is some(received) { Signals.exit_with_signal(received) }
   if skipped_count > 0 { 1 } else { 0 }
 }

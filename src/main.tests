@@ -1,4 +1,5 @@
 // These tests run the real main on a simulated machine. So do those in scenes/, by topic.
+import json
 import server/scenarios { CommandResult, becomes_true, read_file, run_command, start_command }
 import ./scenes/helpers {
   ann_session, bob_session, delayed, late_record, left_logged_in, lines, login, logout, record_of,
