@@ -1,4 +1,4 @@
-// The command: reads its options, opens its files, and runs through the log until a signal comes.
+// The command: reads the options, has the files opened, and catches signals during the run.
 import cli
 import io
 import sockets

@@ -129,8 +129,8 @@ fn Run.add_line(edit self, line: [u8]) {
 // Whether a signal has come. It has a name here so that a claim can ask about its answer.
 fn is_stopping() -> Bool { tasks.is_canceled() }
 
-// Reads until the log ends, or a signal or one of the tool's own records comes. Returns the error
-// that stopped it, if any.
+// Reads whole lines until the log ends, or a signal or one of the tool's own records comes. Returns
+// the error that stopped it, if any.
 fn Run.add_lines(edit self, edit log: Log) -> io.Error? {
   proved require not @is_at_own_record
 
@@ -180,6 +180,19 @@ fn Run.add_lines(edit self, edit log: Log) -> io.Error? {
   }
 
   none
+}
+
+// A signal or a read error can stop the reading in the middle of a line, or just short of its
+// newline. `rest` is what had come of that line, which counts if all of its object is there.
+fn Run.add_unfinished_line(edit self, rest: [u8]) {
+  claim Run.add_line.calls.size
+    == if not old @is_at_own_record and log_format.is_whole_object(rest) { 1 } else { 0 }
+
+  if @is_at_own_record or not log_format.is_whole_object(rest) { return }
+
+  // As in `read_line`, a byte-order mark isn't part of the first line.
+  line = if @line_count == 0 { rest.strip_prefix("\u{feff}") else rest } else { rest }
+  tasks.uncanceled(forever, () => @add_line(line))
 }
 
 fn Run.finish(take self) {
@@ -240,14 +253,7 @@ pub fn group_log(
 
   var run = Run { format, sessionizer, late_report, skipped_file }
   read_error = run.add_lines(edit log)
-
-  // Reading may have stopped in the middle of a line, or just short of its newline.
-  rest = log.reader.buffered()
-  if not run.is_at_own_record and log_format.is_whole_object(rest) {
-    // As in `read_line`, a byte-order mark isn't part of the first line.
-    line = if run.line_count == 0 { rest.strip_prefix("\u{feff}") else rest } else { rest }
-    tasks.uncanceled(forever, () => run.add_line(line))
-  }
+  run.add_unfinished_line(log.reader.buffered())
 
   Run { line_count, skipped_count, is_at_own_record, .. } = run
   run.finish()
