@@ -17,42 +17,43 @@ pub type Clocks {
   ahead: Map<Text, Stamp> = Map(),
   // The same clocks, the lowest first.
   by_rank: SortedMap<(Moment, Int), Text> = SortedMap.new(),
-  // Every event so far, and the clock that gave the log's time.
-  pub readonly seen: ProofOnly<List<Event>> = proof_only([]),
+  // Every event so far, late or not, in the order in which they arrived.
+  pub readonly arrived: ProofOnly<List<Event>> = proof_only([]),
+  // The clock that gave the log's time.
   log_clock: ProofOnly<Text> = proof_only(""),
 }
   claim @ahead.size < @quorum
   claim is_index(@by_rank, @ahead)
-  claim every clock, stamp in @ahead { was_given(@seen, clock, stamp) }
+  claim every clock, stamp in @ahead { was_given(@arrived, clock, stamp) }
   // The log's time is the next in rank after those.
   claim if @log_time is some(lowest) {
     @ahead.size == @quorum - 1
-      and was_given(@seen, @log_clock, lowest)
+      and was_given(@arrived, @log_clock, lowest)
       and not @ahead.has(@log_clock)
       and every _, stamp in @ahead { is_above(stamp.time, stamp.line, lowest) }
   }
   // No event that has been forgotten could change the ranking.
-  claim every event in @seen {
+  claim every event in @arrived {
     is_at_most(event, @ahead.get(event.clock())) or is_at_most(event, @log_time)
   }
 
 pub fn Clocks.new(quorum: Int) -> Clocks {
   require quorum >= 1
-  claim result.quorum == quorum and result.seen.size == 0 and result.log_time is none
+  claim result.quorum == quorum and result.arrived.size == 0 and result.log_time is none
 
   Clocks { quorum }
 }
 
 pub fn Clocks.add(edit self, event: Event) {
-  proved require every earlier in @seen { earlier.line < event.line }
-  claim @seen == old @seen + [event] and @quorum == old @quorum
+  proved require every earlier in @arrived { earlier.line < event.line }
+  claim @arrived == old @arrived + [event] and @quorum == old @quorum
 
   // The log's time never goes back, and an event that's behind it doesn't move it.
   claim if old @log_time is some(before) { @log_time is some(after) and after.time >= before.time }
 
   claim @log_time == old @log_time or (@log_time is some(after) and after.time <= event.time)
 
-  @seen = proof_only(@seen + [event])
+  @arrived = proof_only(@arrived + [event])
   if @log_time is some(log_time) and event.time <= log_time.time { return }
   stamp = Stamp { time: event.time, line: event.line }
 
@@ -147,24 +148,24 @@ pub spec fn quorum_has_passed(log: [Event], quorum: Int, micros: Int) -> Bool {
 // ## Lemmas
 
 pub proof fn Clocks.has_true_time(self) {
-  claim if @log_time is some(stamp) { is_log_time(@seen, @quorum, stamp) }
+  claim if @log_time is some(stamp) { is_log_time(@arrived, @quorum, stamp) }
 
   if @log_time is some(stamp) {
     spec above = Names { clocks: @ahead.keys() }
-    prove are_above(@seen, above.clocks, stamp)
+    prove are_above(@arrived, above.clocks, stamp)
   }
 }
 
 pub proof fn Clocks.has_passed(self, micros: Int) {
-  claim quorum_has_passed(@seen, @quorum, micros)
+  claim quorum_has_passed(@arrived, @quorum, micros)
     == (@log_time is some(stamp) and stamp.time.micros() > micros)
 
   if @log_time is some(stamp) and stamp.time.micros() > micros {
     spec names = Names { clocks: @ahead.keys() + [@log_clock] }
-    prove have_passed(@seen, names.clocks, micros)
+    prove have_passed(@arrived, names.clocks, micros)
   } else {
     prove every names: Names {
-      if have_passed(@seen, names.clocks, micros) { names.clocks.size < @quorum }
+      if have_passed(@arrived, names.clocks, micros) { names.clocks.size < @quorum }
     } by {
       pigeonhole(names.clocks, clock => clock, @ahead.keys())
     }

@@ -33,18 +33,15 @@ pub type Buffer {
   // The longest lag so far, or the first of those that tie.
   pub readonly worst_lag: Lag? = none,
   pub readonly held: Heap<Event> = Heap(),
-  // Every event so far, late or not, in the order in which they arrived.
-  pub readonly arrived: ProofOnly<List<Event>> = proof_only([]),
 }
   claim @skew >= 0s
-  claim @clocks.seen == @arrived
   claim if @clocks.log_time is some(stamp) { stamp.time <= @newest_time }
   claim is_heap(@held.items(), comes_before)
   claim every event in @held.items() { event.time <= @newest_time }
-  claim every event in @held.items() { @arrived.has(event) }
+  claim every event in @held.items() { @arrived().has(event) }
   claim every line: Int { @held.items().count(event => event.line == line) <= 1 }
-  claim every event in @arrived { event.time <= @newest_time }
-  claim @newest_time == earliest or is_newest(@arrived, @newest_time, @newest_line)
+  claim every event in @arrived() { event.time <= @newest_time }
+  claim @newest_time == earliest or is_newest(@arrived(), @newest_time, @newest_line)
 
 // No time is before this one, so nothing is late or times out until the log has a time.
 const earliest = Moment.checked_from_micros(-(1 << 59)) else panic("not a Moment")
@@ -56,11 +53,13 @@ fn comes_before(a: Event, b: Event) -> Bool {
 
 pub fn Buffer.new(skew: Duration, quorum: Int) -> Buffer {
   require skew >= 0s and quorum >= 1
-  claim result.skew == skew and result.held.is_empty() and result.arrived.size == 0
+  claim result.skew == skew and result.held.is_empty() and result.arrived().size == 0
   claim result.clocks.quorum == quorum and result.clocks.log_time is none
 
   Buffer { skew, clocks: Clocks(quorum) }
 }
+
+pub spec fn Buffer.arrived(self) -> [Event] { @clocks.arrived }
 
 pub fn Buffer.log_time(self) -> Moment { @clocks.log_time?.time else earliest }
 
@@ -69,16 +68,14 @@ pub fn Buffer.settled_time(self) -> Moment { @log_time() - @skew }
 
 // Holds the event, or hands it back if it's late.
 pub fn Buffer.add(edit self, take event: Event) -> Late? {
-  proved require every earlier in @arrived { earlier.line < event.line }
+  proved require every earlier in @arrived() { earlier.line < event.line }
   claim (result is not none) == ((old self).log_time() - (old event).time > @skew)
-  claim @arrived == old @arrived + [old event]
+  claim @arrived() == (old self).arrived() + [old event]
   claim if result is some(late) {
     late.event == old event and late.log_time == old @clocks.log_time
   }
 
-  claim if result is not none {
-    identical(self, Buffer { ..old self, arrived: @arrived, clocks: @clocks })
-  }
+  claim if result is not none { identical(self, Buffer { ..old self, clocks: @clocks }) }
 
   claim if result is none {
     is_permutation(@held.items(), (old @held).items() + [old event])
@@ -91,7 +88,6 @@ pub fn Buffer.add(edit self, take event: Event) -> Late? {
   // An event that's late doesn't move the log's time.
   @clocks.add(event)
   if @clocks.log_time is some(log_time) and log_time.time - event.time > @skew {
-    @arrived = proof_only(@arrived + [event])
     return Late { event, log_time }
   }
 
@@ -111,7 +107,6 @@ pub fn Buffer.add(edit self, take event: Event) -> Late? {
     @newest_clock = event.clock()
   }
 
-  @arrived = proof_only(@arrived + [event])
   @held.push(event, comes_before)
   none
 }

@@ -17,7 +17,7 @@ pub type Sessionizer {
   // Whatever is settled has been grouped, and nothing that's held belongs before it.
   claim @grouper.now == @buffer.settled_time()
   claim every event in @buffer.held.items() { event.time > @grouper.now }
-  claim every event in @grouper.placed { @buffer.arrived.has(event) }
+  claim every event in @grouper.placed { @buffer.arrived().has(event) }
   // Each event that wasn't late is held or placed, and a placed one is in exactly one session.
   claim every event: Event {
     @on_time.count_of(event) == placed_or_held(@buffer, @grouper, event)
@@ -34,7 +34,7 @@ pub type Sessionizer {
 pub type Outcome = late(Late) | accepted(List<Ended>)
 
 // Every event so far, in the order in which they arrived.
-pub spec fn Sessionizer.arrived(self) -> [Event] { @buffer.arrived }
+pub spec fn Sessionizer.arrived(self) -> [Event] { @buffer.arrived() }
 
 pub spec fn Sessionizer.log_time(self) -> Moment { @buffer.log_time() }
 
@@ -83,7 +83,7 @@ pub fn Sessionizer.worst_lag(self) -> Lag? { @buffer.worst_lag }
 // What has been placed came from the log, and belongs before all that's still held.
 spec fn is_held_in_order(buffer: Buffer, grouper: Grouper) -> Bool {
   every placed in grouper.placed {
-    buffer.arrived.has(placed) and every held in buffer.held.items() { placed.precedes(held) }
+    buffer.arrived().has(placed) and every held in buffer.held.items() { placed.precedes(held) }
   }
 }
 
@@ -107,7 +107,7 @@ fn group_until(edit buffer: Buffer, edit grouper: Grouper, limit: Moment) -> Lis
   proved require every event in buffer.held.items() { event.time >= grouper.now }
   proved require is_held_in_order(buffer, grouper)
   claim grouper.now == limit
-  claim every event in grouper.placed { buffer.arrived.has(event) }
+  claim every event in grouper.placed { buffer.arrived().has(event) }
   claim every event: Event {
     placed_or_held(buffer, grouper, event) == placed_or_held(old buffer, old grouper, event)
   }
