@@ -12,36 +12,15 @@ pub fn Late.behind(self) -> Duration {
   @log_time.time - @event.time
 }
 
-// An event that wasn't late, though it was more than the skew behind the newest time before it. The
-// clock that gave that time may be fast.
-pub data Lag { line: Int, behind: Duration, newest_line: Int, newest_clock: Text }
-
-// No event of the log is after `time`, and the first to have that time is on `line`.
-pub spec fn is_newest(log: [Event], time: Moment, line: Int) -> Bool {
-  (every event in log { event.time <= time }) and any at, first in log {
-    first.time == time and first.line == line and every i in 0..at { log[i].time < time }
-  }
-}
-
 pub type Buffer {
   pub readonly skew: Duration,
   pub readonly clocks: Clocks,
-  // The greatest time so far, and the first line that had it, with that line's clock.
-  pub readonly newest_time: Moment = earliest,
-  newest_line: Int = 0,
-  newest_clock: Text = "",
-  // The longest lag so far, or the first of those that tie.
-  pub readonly worst_lag: Lag? = none,
   pub readonly held: Heap<Event> = Heap(),
 }
   claim @skew >= 0s
-  claim if @clocks.log_time is some(stamp) { stamp.time <= @newest_time }
   claim is_heap(@held.items(), comes_before)
-  claim every event in @held.items() { event.time <= @newest_time }
   claim every event in @held.items() { @arrived().has(event) }
   claim every line: Int { @held.items().count(event => event.line == line) <= 1 }
-  claim every event in @arrived() { event.time <= @newest_time }
-  claim @newest_time == earliest or is_newest(@arrived(), @newest_time, @newest_line)
 
 // No time is before this one, so nothing is late or times out until the log has a time.
 const earliest = Moment.checked_from_micros(-(1 << 59)) else panic("not a Moment")
@@ -66,6 +45,19 @@ pub fn Buffer.log_time(self) -> Moment { @clocks.log_time?.time else earliest }
 // From now on, an event before this time is late. So the order up to here is settled.
 pub fn Buffer.settled_time(self) -> Moment { @log_time() - @skew }
 
+pub fn Buffer.is_late(self, event: Event) -> Bool {
+  @clocks.log_time is some(log_time) and log_time.time - event.time > @skew
+}
+
+// The time of the last event that's held, or the log's time if that's later.
+pub fn Buffer.end_time(self) -> Moment {
+  claim result >= @log_time() and every event in @held.items() { event.time <= result }
+
+  var end = @log_time()
+  for event in @held.unordered() { end = max(end, event.time) }
+  end
+}
+
 // Holds the event, or hands it back if it's late.
 pub fn Buffer.add(edit self, take event: Event) -> Late? {
   proved require every earlier in @arrived() { earlier.line < event.line }
@@ -81,32 +73,12 @@ pub fn Buffer.add(edit self, take event: Event) -> Late? {
     is_permutation(@held.items(), (old @held).items() + [old event])
   }
 
-  claim @newest_time == max(old @newest_time, (old event).time)
   claim @clocks.quorum == old @clocks.quorum and @log_time() >= (old self).log_time()
   claim if result is not none { @clocks.log_time == old @clocks.log_time }
 
   // An event that's late doesn't move the log's time.
   @clocks.add(event)
-  if @clocks.log_time is some(log_time) and log_time.time - event.time > @skew {
-    return Late { event, log_time }
-  }
-
-  behind = @newest_time - event.time
-  if behind > (@worst_lag?.behind else @skew) {
-    @worst_lag = Lag {
-      line: event.line,
-      behind,
-      newest_line: @newest_line,
-      newest_clock: @newest_clock,
-    }
-  }
-
-  if event.time > @newest_time {
-    @newest_time = event.time
-    @newest_line = event.line
-    @newest_clock = event.clock()
-  }
-
+  if @is_late(event) and @clocks.log_time is some(log_time) { return Late { event, log_time } }
   @held.push(event, comes_before)
   none
 }

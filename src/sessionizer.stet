@@ -2,7 +2,8 @@
 import ./clocks { is_log_time, quorum_has_passed }
 import ./event { Event }
 import ./grouper { Grouper, copies_in }
-import ./reorder { Buffer, Lag, Late }
+import ./lags { Lag, LagFinder, is_newest }
+import ./reorder { Buffer, Late }
 import ./session { Ended }
 import ./sitting { is_cut_needlessly, is_final_sitting, is_sitting }
 import ./user { User }
@@ -10,6 +11,7 @@ import ./user { User }
 pub type Sessionizer {
   buffer: Buffer,
   grouper: Grouper,
+  lag_finder: LagFinder,
   // The events so far that weren't late, and the sessions that have been given out.
   pub readonly on_time: ProofOnly<List<Event>> = proof_only([]),
   pub readonly given: ProofOnly<List<Ended>> = proof_only([]),
@@ -28,6 +30,11 @@ pub type Sessionizer {
   // No line since has shown that a session was given out too soon, or with a false reason.
   claim every each in @given {
     is_sitting(@on_time, @grouper.now, each) and each.reason is not :end_of_input
+  }
+  // Lags are measured from the newest event of all, though late ones are left out of the search.
+  claim is_newest(@buffer.arrived(), @lag_finder.newest)
+  claim if @buffer.clocks.log_time is some(stamp) {
+    @lag_finder.newest is some(newest) and stamp.time <= newest.time
   }
 
 // An event is late, or else it's accepted, and some sessions may end as the log moves on.
@@ -63,7 +70,8 @@ pub fn Sessionizer.new(idle_timeout: Duration, skew: Duration, quorum: Int) -> S
   claim every time: Moment { result.log_time() <= time }
 
   buffer = Buffer(skew, quorum)
-  Sessionizer { grouper: Grouper(idle_timeout, buffer.settled_time()), buffer }
+  grouper = Grouper(idle_timeout, buffer.settled_time())
+  Sessionizer { buffer, grouper, lag_finder: LagFinder(skew) }
 }
 
 // The log's time, which decides the timeouts, is past just those times that a quorum has passed.
@@ -78,7 +86,7 @@ pub fn Sessionizer.lacks_quorum(self) -> Bool {
   @buffer.clocks.log_time is none and not @buffer.held.is_empty()
 }
 
-pub fn Sessionizer.worst_lag(self) -> Lag? { @buffer.worst_lag }
+pub fn Sessionizer.worst_lag(self) -> Lag? { @lag_finder.worst }
 
 // What has been placed came from the log, and belongs before all that's still held.
 spec fn is_held_in_order(buffer: Buffer, grouper: Grouper) -> Bool {
@@ -157,7 +165,6 @@ pub fn Sessionizer.add(edit self, take event: Event) -> Outcome {
   // It's late exactly when it's more than the skew behind the log's time.
   claim (result is :late(_))
     == ((old self).log_time().micros() - (old event).time.micros() > @buffer.skew.micros())
-  claim @buffer.newest_time == max(old @buffer.newest_time, (old event).time)
 
   // The same, in terms of the log alone: a quorum of clocks have each given an earlier line that's
   // more than the skew ahead of it.
@@ -190,6 +197,7 @@ pub fn Sessionizer.add(edit self, take event: Event) -> Outcome {
 
   proof @buffer.clocks.has_true_time()
   proof @buffer.clocks.has_passed(event.time.micros() + @buffer.skew.micros())
+  if not @buffer.is_late(event) { @lag_finder.add(event) }
   if @buffer.add(event) is some(late) { return :late(late) }
   limit = @buffer.settled_time()
   @on_time = proof_only(@on_time + [old event])
@@ -294,7 +302,7 @@ pub fn Sessionizer.finish(take self) -> List<Ended> {
   prove every each in @given { is_final_sitting(on_time, log_time, each) }
 
   var buffer = take @buffer, grouper = take @grouper
-  limit = buffer.newest_time
+  limit = buffer.end_time()
   grouped = group_until(edit buffer, edit grouper, limit)
   still_open = grouper.finish()
   prove every each in grouped { is_sitting(on_time, limit, each) } by {
