@@ -275,6 +275,13 @@ proof fn is_left_open(
 }
 
 // Call this at the end of the input. It returns every session that hasn't been given out.
+//
+// With a quorum above one, some held events may be ahead of the log's time. The grouper has one
+// time for all users, so moving on to place such an event times out everyone who's idle by then,
+// though its clock may just be fast. Those false timeouts are taken back afterwards. Preventing
+// them would need a second way to group, with a time for each user, and then a merge to put the
+// true timeouts in order among the other endings. This way the grouper's rules and order serve to
+// the end.
 pub fn Sessionizer.finish(take self) -> List<Ended> {
   claim every event: Event { copies_in(result, event) == (old self).copies(event) }
   claim every each in result { each.session.idle_timeout == old @grouper.idle_timeout }
