@@ -57,7 +57,7 @@ fn passes(predicate: Predicate, scopes: [Node]) -> Bool {
     :any_of(parts) => parts.any(part => passes(part, scopes))
     :none_of(parts) => not parts.any(part => passes(part, scopes))
     :exists(name, inner) => any_node(name, scopes, node => {
-      objects_in(node).any(object => passes(inner, scopes + [object]))
+      dotted.objects_in(node).any(object => passes(inner, scopes + [object]))
     })
     :compare(left, comparison, right) => {
       // JSON has no times, so a text is read as one when it's compared with one.
@@ -105,30 +105,9 @@ fn any_value(
   }
 }
 
-// Tests what a field leads to. That's the member with its whole name, if there is one. Otherwise
-// it's one node for each object of a list that the steps go through, and none if a step on the way
-// has no objects. `parse` has checked that no name steps out of the event.
+// Tests what a field leads to. `parse` has checked that no name steps out of the event.
 fn any_node(name: Name, scopes: [Node], test: fn(Node) -> Bool) -> Bool {
-  object = scopes[scopes.size - 1 - name.levels_up]
-  if name.text.has(dotted.separator) and object.get(dotted.whole_name(name.text)) is some(member) {
-    return test(member)
-  }
-
-  any_below(object, name.text, test)
-}
-
-fn any_below(object: Node, steps: Str, test: fn(Node) -> Bool) -> Bool {
-  (step, after) = steps.cut(dotted.separator)
-  rest = after else return test(object.at(step))
-  objects_in(object.at(step)).any(inner => any_below(inner, rest, test))
-}
-
-fn objects_in(node: Node) -> List<Node> {
-  match node.value() {
-    :object(_) => [node]
-    :list(items) => items.filter(item => item.value() is :object(_))
-    else => []
-  }
+  dotted.any_found(scopes[scopes.size - 1 - name.levels_up], name.text, test)
 }
 
 fn written_value(value: Value, reads_times: Bool) -> Value {

@@ -3,6 +3,7 @@ import decimal
 import json { Node }
 import time
 import ./condition { Condition }
+import ./dotted
 import ./event { Event }
 import ./own_records
 import ./user { User }
@@ -76,12 +77,12 @@ pub fn LogFormat.read(self, line: Int, bytes: [u8]) -> Event {
   if @is_piped and own_records.is_own_record(root) { fail OwnRecord {} }
   var event = Event {
     line,
-    user: read_user(find(root, @user_field)),
-    time: read_time(find(root, @time_field), @epoch_unit),
+    user: read_user(dotted.find(root, @user_field)),
+    time: read_time(dotted.find(root, @time_field), @epoch_unit),
     is_start: @start.is_met_by(root),
     is_end: @end.is_met_by(root),
     json: root.json(),
-    named_clock: @clock_field.map(field => Frozen.of(read_clock(find(root, field)))),
+    named_clock: @clock_field.map(field => Frozen.of(read_clock(dotted.find(root, field)))),
   }
 
   if @shifts.get(event.clock()) is some(amount) {
@@ -96,14 +97,6 @@ pub fn LogFormat.read(self, line: Int, bytes: [u8]) -> Event {
 pub fn is_whole_object(bytes: [u8]) -> Bool {
   document = json.parse_with(bytes, json_options) catch _ { return false }
   document.root().value() is :object(_)
-}
-
-// Logs write `user.id` both as one name and as an object's member, so this finds either.
-fn find(object: Node, path: Str) -> Node {
-  if object.get(path) is some(member) { return member }
-  var node = object
-  for name in path.split('.') { node = node.at(name) }
-  node
 }
 
 // Machines may disagree on an id's type, so 42, 42.0 and "42" are one user.
