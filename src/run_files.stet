@@ -16,6 +16,7 @@ pub data RunFiles { log: Log, late_report: Output, skipped_file: Output? }
 
 pub type Log { pub readonly reader: io.Reader, pub readonly is_piped: Bool }
 
+// package.stet lets no other module use a file, so the run reads and writes through these types.
 pub fn Log.read_line(edit self) -> List<u8>? { @reader.read_line() }
 
 // The late report, or the file of skipped lines.
@@ -44,7 +45,7 @@ pub fn open(paths: Paths) -> RunFiles {
   claim before io.open_to_write(_, _) { were_checked(paths) }
   claim never uses files except [files.read, Target.try_to_create, Target.create]
 
-  // No regular file is emptied that has anything in it to keep.
+  // No regular file is emptied that has anything in it to keep, whether or not the log is piped.
   claim before file_changes.create(created) {
     created.bytes == "/dev/stderr".bytes
       or (created.bytes == paths.late.bytes and has_nothing_to_keep(:late, paths.late, true))
@@ -104,7 +105,7 @@ fn stat_log(path: Path?) -> io.Stat? {
 
 // ## Keeping the streams apart
 
-// Refuses a run in which the log and the three outputs that every run has would spoil each other.
+// Checks the outputs that every run has: standard error, the late report and standard output.
 fn check_streams(late: Path, log: io.Stat?) {
   if is_log(io.stat("/dev/stderr"), log) { fail Failure.stderr_is_log }
   check_apart(:late, late, log)
